@@ -1,0 +1,2 @@
+# batview
+Paints a scrolling sound picture into a circular pixel buffer, and folds the silences between bat calls into narrow gaps.
