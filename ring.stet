@@ -1,0 +1,76 @@
+// The circular buffer of pixel columns.
+
+import ./scale { Count }
+
+// What a pixel column shows: one column of the recording at full width, a folded stretch of quiet
+// columns, or a time for which there's no data.
+pub type Kind = sound | silence | missing
+
+// The kind of a pixel column, and the time that it covers, from start up to but not including end.
+pub data Strip { kind: Kind, start: Moment, end: Moment }
+
+// Columns are numbered by position, which counts from 0 and doesn't wrap. The ring holds those in
+// first..end, and each one's pixels are contiguous, so that adding a column is one short write.
+pub type Ring {
+  height: Count,
+  strips: List<Strip>,
+  pixels: List<u8>,
+  pub readonly first: Size = 0,
+  pub readonly end: Size = 0,
+}
+
+pub fn Ring.new(capacity: Int, height: Count) -> Ring {
+  require 1 <= capacity < 1 << 32
+
+  unused = Strip { kind: :missing, start: Moment.epoch(), end: Moment.epoch() }
+  Ring {
+    height,
+    strips: List.filled(capacity, unused),
+    pixels: List.filled(capacity * height, u8(0)),
+  }
+}
+
+fn Ring.slot(self, position: Size) -> Size { position % @strips.size }
+
+pub fn Ring.strip(self, position: Int) -> Strip {
+  require @first <= position < @end
+
+  @strips[@slot(position)]
+}
+
+pub fn Ring.column(self, position: Int) -> [u8] {
+  require @first <= position < @end
+
+  top = @slot(position) * @height
+  @pixels[top..top + @height]
+}
+
+// Adds a column, over the oldest one if the ring is full.
+pub fn Ring.push(edit self, strip: Strip, pixels: [u8]) {
+  require pixels.size == @height
+
+  slot = @slot(@end)
+  @strips[slot] = strip
+  @pixels[slot * @height..(slot + 1) * @height].copy_from(pixels)
+  @end += 1
+  @first = max(@first, @end - @strips.size)
+}
+
+// Replaces the columns in from..to by a gap, which is one column repeated `width` times. Any later
+// columns move back to follow it, so if there are some, the gap can't be wider than what it
+// replaces.
+pub fn Ring.splice(edit self, from: Int, to: Int, strip: Strip, pixels: [u8], width: Count) {
+  require @first <= from <= to <= @end, to == @end or width <= to - from
+
+  old_end = @end
+  @end = from
+  for _ in 0..width { @push(strip, pixels) }
+
+  for position in to..old_end {
+    source = @slot(position)
+    target = @slot(@end)
+    @strips[target] = @strips[source]
+    @pixels.copy_items(source * @height, target * @height, @height)
+    @end += 1
+  }
+}
