@@ -1,0 +1,69 @@
+import ./helpers { ms, sketch, tiny }
+
+test "each column is painted with its highest frequencies at the top" {
+  var picture = Picture.new(tiny, ms(0))
+  picture.push(ms(0), ms(2), [101, 102, 103, 200, 150, 110])
+  expect picture.column(0) == [103, 101] and picture.column(1) == [150, 200]
+  expect picture.strip(1) == Strip { kind: :sound, start: ms(1), end: ms(2) }
+}
+
+test "columns that aren't whole microseconds still fill their batch" {
+  var picture = Picture.new(tiny, ms(0))
+  picture.push(ms(0), ms(2), List.filled(9, u8(200)))
+  expect [0, 1, 2].map(position => picture.strip(position).end.micros()) == [666, 1333, 2000]
+  expect picture.ledger.displayed == 2ms
+}
+
+test "old columns scroll away, and stay in the totals" {
+  var picture = Picture.new(Settings { ..tiny, history: 3 }, ms(0))
+  for i in 0..100 { picture.push(ms(i), ms(i + 1), [u8(100 + i), 0, 0]) }
+  expect picture.first() == 97 and picture.end() == 100
+  expect picture.column(97) == [0, 197] and picture.column(99) == [0, 199]
+  expect picture.ledger.displayed == 100ms
+}
+
+test "time with no data is marked, before, between and after columns" {
+  var picture = Picture.new(tiny, ms(0))
+  picture.push(ms(5), ms(6), [200, 0, 0])
+  picture.push(ms(6) + 1us, ms(7), [200, 0, 0])
+  picture.mark_missing(ms(7))
+  expect sketch(picture) == "??|??|"
+
+  picture.mark_missing(ms(10))
+  picture.push(ms(20), ms(21), [200, 0, 0])
+  expect sketch(picture) == "??|??|??|"
+  expect picture.strip(7) == Strip { kind: :missing, start: ms(7), end: ms(20) }
+  expect picture.column(7) == [0, 0]
+  expect picture.ledger.missing == 18_001us and picture.ledger.silent == 0s
+  expect picture.ledger.displayed == 2999us and picture.ledger.elapsed() == 21ms
+}
+
+test "the earliest and latest possible times add up" {
+  earliest = try Moment.checked_from_micros(-(1 << 59))
+  latest = try Moment.checked_from_micros(1 << 59)
+  var picture = Picture.new(tiny, earliest)
+  picture.push(earliest, latest, List.filled(3 * 32, u8(200)))
+  expect picture.strip(16).start == ms(0) and picture.strip(31).end == latest
+  expect picture.ledger.displayed.micros() == 1 << 60
+}
+
+test "input that's refused changes nothing" {
+  var picture = Picture.new(tiny, ms(0))
+  picture.push(ms(0), ms(5), [200, 0, 0])
+  before = copy picture
+  expect picture.push(ms(9), ms(10), []) fails :partial_column
+  expect picture.push(ms(9), ms(10), [1, 2, 3, 4]) fails :partial_column
+  expect picture.push(ms(9), ms(9), [1, 2, 3]) fails :too_brief
+  expect picture.push(ms(9), ms(8), [1, 2, 3]) fails :too_brief
+  expect picture.push(ms(9), ms(9) + 1us, [1, 2, 3, 4, 5, 6]) fails :too_brief
+  expect picture.push(ms(4), ms(10), [1, 2, 3]) fails :overlaps(_)
+  expect picture.mark_missing(ms(4)) fails :overlaps(_)
+  expect picture == before
+}
+
+test "a band that starts at 0 Hz is refused" {
+  expect Picture.new(
+    Settings { ..tiny, band: Band { ..tiny.band, low_hz: 0.0 } },
+    ms(0),
+  ) fails :bad_band
+}
