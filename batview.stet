@@ -4,6 +4,7 @@
 pub module
 
 import ./ledger
+import ./peaks
 import ./ring { Ring }
 import ./scale { Scale }
 
@@ -15,17 +16,21 @@ pub type Strip = ring.Strip
 
 pub data Settings {
   band: Band,
-  height: Count = 256,    // rows of pixels
+  threshold: u8,  // A column is quiet if all its levels are below this.
+  height: Count = 256,  // rows of pixels
   history: Count = 8192,  // how many of the newest pixel columns can be viewed
-  gap_width: Count = 4,   // pixel columns for each gap
+  fold_after: Count = 200,  // the most quiet columns in a row that are left at full width
+  margin: u32 = 8,  // quiet columns that stay at full width on each side of a folded silence
+  gap_width: Count = 4,  // pixel columns for each gap
 }
 
-pub type BadSettings = bad_band
+pub type BadSettings = bad_band | folds_too_soon
 
 BadSettings is Shown {
   fn text(self) -> Text {
     match self {
       :bad_band => "the band has to rise from above 0 Hz to a finite frequency"
+      :folds_too_soon => "fold_after has to be at least gap_width plus two margins"
     }
   }
 }
@@ -53,19 +58,32 @@ pub type Picture {
   pub readonly ledger: Ledger,
   scale: Scale,
   ring: Ring,
-  canvas: List<u8>,  // the pixel column that's being painted
+  silence: Silence,
+  canvas: List<u8>,     // the pixel column that's being painted
+  bin_peaks: List<u8>,  // the strongest level of each bin, in the columns that are being folded
 }
+
+// The run of quiet columns that the picture ends in, which may be empty.
+data Silence { position: Size, size: Int = 0 }
 
 // Makes an empty picture of a recording that begins at start.
 pub fn Picture.new(settings: Settings, start: Moment) -> Picture fails BadSettings {
   if not settings.band.is_valid() { fail :bad_band }
 
+  // Otherwise a fold could make a silence wider.
+  if settings.fold_after < settings.gap_width + 2 * Int(settings.margin) { fail :folds_too_soon }
+
+  // A silence is shown at full width until it's long enough to fold, and then the picture shrinks.
+  // The spare columns keep the history that comes back into view.
+  capacity = settings.history + settings.fold_after
   Picture {
     settings,
     ledger: Ledger.new(start),
     scale: Scale.new(settings.band, settings.height),
-    ring: Ring.new(settings.history + settings.gap_width, settings.height),
+    ring: Ring.new(capacity, settings.height),
+    silence: Silence { position: 0 },
     canvas: List.filled(settings.height, u8(0)),
+    bin_peaks: List.filled(settings.band.bin_count, u8(0)),
   }
 }
 
@@ -74,6 +92,13 @@ pub fn Picture.first(self) -> Int { max(@ring.end - @settings.history, 0) }
 
 // Returns the position after the newest pixel column.
 pub fn Picture.end(self) -> Int { @ring.end }
+
+// Returns the position before which no pixel column will change. The later ones belong to a silence
+// or a hole that may still grow.
+pub fn Picture.settled_end(self) -> Int {
+  if @ends_in_hole() { return @ring.end - @settings.gap_width }
+  @silence.position + min(@silence.size, @settings.margin)
+}
 
 // Returns the kind and time of a pixel column. All the columns of one gap have the same strip.
 pub fn Picture.strip(self, position: Int) -> Strip {
@@ -99,7 +124,20 @@ pub fn Picture.push(edit self, start: Moment, end: Moment, levels: [u8]) fails B
   if (end - start).micros() < batch.size { fail :too_brief }
   @mark_missing(start)
 
-  for index in 0..batch.size { @display(batch, index) }
+  var index = 0
+  while index < batch.size {
+    decreases batch.size - index
+
+    quiet_count =
+      peaks.quiet_prefix(batch.columns(index, batch.size), @settings.threshold) / bin_count
+    if quiet_count > 0 { @add_quiet(batch, index, index + quiet_count) }
+    index += quiet_count
+    if index == batch.size { break }
+
+    @display(batch, index)
+    @silence = Silence { position: @ring.end }
+    index += 1
+  }
 }
 
 // Records that there's no data from the picture's end until the given time, as when a recorder has
@@ -110,10 +148,10 @@ pub fn Picture.mark_missing(edit self, until: Moment) fails BadInput {
 
   // A hole that follows another only lengthens it.
   position = @ring.end - if @ends_in_hole() { @settings.gap_width } else { 0 }
-  start = if position < @ring.end { @ring.strip(position).start } else { @ledger.end }
   @canvas.fill(0)
-  @put_gap(position, @ring.end, Strip { kind: :missing, start, end: until })
+  @put_gap(position, @ring.end, Strip { kind: :missing, start: @time_at(position), end: until })
   @ledger.advance(:missing, until)
+  @silence = Silence { position: @ring.end }
 }
 
 fn Picture.ends_in_hole(self) -> Bool {
@@ -131,6 +169,56 @@ fn Picture.display(edit self, batch: Batch, index: Int) {
   @scale.paint(batch.columns(index, index + 1), edit @canvas)
   @ring.push(Strip { kind: :sound, start: @ledger.end, end }, @canvas)
   @ledger.advance(:sound, end)
+}
+
+// Adds the batch's columns in from..to to the silence that the picture ends in. Those that go
+// straight into a gap are never painted singly, which is what makes a quiet night fast.
+fn Picture.add_quiet(edit self, batch: Batch, from: Int, to: Int) {
+  size_before = @silence.size
+  @silence.size += to - from
+  if @silence.size <= @settings.fold_after {
+    for index in from..to { @display(batch, index) }
+    return
+  }
+
+  // Either margin may be partly in the ring already.
+  margin = Int(@settings.margin)
+  fold_from = from + max(margin - size_before, 0)
+  fold_to = max(to - margin, fold_from)
+  for index in from..fold_from { @display(batch, index) }
+  @fold(batch, fold_from, fold_to, kept: margin - (to - fold_to))
+  for index in fold_to..to { @display(batch, index) }
+}
+
+// Makes one gap of the silence after its first margin, except for the ring's last `kept` columns.
+// If none are kept, the gap may also take in the batch's columns in from..to.
+fn Picture.fold(edit self, batch: Batch, from: Int, to: Int, kept: Int = 0) {
+  require kept == 0 or from == to
+
+  gap_from = @silence.position + @settings.margin
+  gap_to = @ring.end - kept
+  start = @time_at(gap_from)
+
+  @canvas.fill(0)
+  if from < to {
+    @bin_peaks.fill(0)
+    peaks.hold(edit @bin_peaks, batch.columns(from, to))
+    @scale.paint(@bin_peaks, edit @canvas)
+    @ledger.advance(:silence, batch.time_of(to))
+  }
+
+  for position in gap_from..gap_to {
+    peaks.hold(edit @canvas, @ring.column(position))
+    strip = @ring.strip(position)
+    if strip.kind is :sound { @ledger.fold(strip.end - strip.start) }
+  }
+
+  @put_gap(gap_from, gap_to, Strip { kind: :silence, start, end: @time_at(gap_to) })
+}
+
+// Returns the time at which a pixel column begins, or for the ring's end, the picture's.
+fn Picture.time_at(self, position: Int) -> Moment {
+  if position == @ring.end { @ledger.end } else { @ring.strip(position).start }
 }
 
 // The columns of one call of push.

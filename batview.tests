@@ -1,4 +1,4 @@
-import ./helpers { ms, sketch, tiny }
+import ./helpers { ms, play, played, sketch, tiny }
 
 test "each column is painted with its highest frequencies at the top" {
   var picture = Picture.new(tiny, ms(0))
@@ -66,4 +66,53 @@ test "a band that starts at 0 Hz is refused" {
     Settings { ..tiny, band: Band { ..tiny.band, low_hz: 0.0 } },
     ms(0),
   ) fails :bad_band
+}
+
+test "a silence is folded once it's longer than fold_after" {
+  expect sketch(played("#......#")) == "||||||||"
+  expect sketch(played("#.......#")) == "||~~||"
+  expect sketch(played("....................")) == "|~~|"
+
+  picture = played("#..........#")
+  expect picture.strip(2) == Strip { kind: :silence, start: ms(2), end: ms(10) }
+  expect picture.ledger.displayed == 4ms and picture.ledger.silent == 8ms
+}
+
+test "one level at the threshold keeps its column, and one below it shows in the gap" {
+  var levels = List.filled(3 * 1000, u8(5))
+  levels[3 * 200] = 99
+  levels[3 * 500 + 2] = 100
+  var picture = Picture.new(tiny, ms(0))
+  picture.push(ms(0), ms(1000), levels)
+  expect sketch(picture) == "|~~|||~~|"
+  expect picture.column(1) == [5, 99] and picture.column(6) == [5, 5]
+  expect picture.column(4) == [100, 5] and picture.strip(4).start == ms(500)
+}
+
+test "a fold never reaches across missing data" {
+  expect sketch(played("..... .....")) == "|||||??|||||"
+
+  picture = played("........   ........")
+  expect sketch(picture) == "|~~|??|~~|"
+  expect picture.ledger.silent == 12ms and picture.ledger.missing == 3ms
+  expect picture.ledger.displayed + picture.ledger.folded() == 19ms
+}
+
+test "a call that a silence pushed out of view comes back when it folds" {
+  var picture = Picture.new(Settings { ..tiny, history: 5 }, ms(0))
+  play(edit picture, "####......")
+  expect picture.first() == 5
+  play(edit picture, ".")
+  expect picture.first() == 3 and picture.column(3) == [200, 10]
+}
+
+test "only the silence or hole at the end is unsettled" {
+  expect played("").settled_end() == 0 and played("##").settled_end() == 2
+  expect played("##...").settled_end() == 3 and played("##.........").settled_end() == 3
+  expect played("##...  ").settled_end() == 5
+}
+
+test "a fold that wouldn't save room is refused" {
+  expect Picture.new(Settings { ..tiny, fold_after: 3 }, ms(0)) fails :folds_too_soon
+  expect Picture.new(Settings { ..tiny, fold_after: 4 }, ms(0)) succeeds
 }

@@ -38,3 +38,11 @@ internal fn Ledger.advance(edit self, kind: Kind, to: Moment) {
 
   @end = to
 }
+
+// Counts some time that was displayed as folded silence instead.
+internal fn Ledger.fold(edit self, duration: Duration) {
+  require 0s <= duration <= @displayed
+
+  @displayed -= duration
+  @silent += duration
+}
