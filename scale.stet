@@ -39,11 +39,14 @@ pub type Scale { pub readonly bin_count: Count, pub readonly rows: List<Row> }
 pub fn Scale.new(band: Band, height: Count) -> Scale {
   require band.is_valid()
 
+  // Counting in octaves keeps whole octaves exact, where 8 to the power of 2/3 falls short of 4.
+  octaves = (band.high_hz / band.low_hz).log2()
+
   // Each row takes up the bins where the one above left off, so no rounding can leave a bin out.
   var rows = List<Row>(), high_hz = band.high_hz, last_bin = band.bin_count - 1
   for y in 0..height {
     rows_below = height - 1 - y
-    low_hz = band.low_hz * (band.high_hz / band.low_hz).pow(F64(rows_below) / F64(height))
+    low_hz = band.low_hz * (octaves * F64(rows_below) / F64(height)).exp2()
     var first_bin = last_bin
     while first_bin > 0 and (rows_below == 0 or band.bin_floor(first_bin) > low_hz) {
       first_bin -= 1

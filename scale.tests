@@ -17,6 +17,11 @@ test "four rows over four octaves are an octave each" {
   expect painted(scale, [1, 9, 2, 3, 3, 7, 3, 0, 0, 0, 0, 0, 0, 0, 200]) == [200, 7, 9, 1]
 }
 
+test "a row that starts on an octave takes no sliver of the bin below" {
+  scale = Scale.new(Band { low_hz: 1000.0, high_hz: 8000.0, bin_count: 7 }, 3)
+  expect painted(scale, [0, 0, 9, 0, 0, 0, 0]) == [0, 9, 0]
+}
+
 test "a frequency is found in its row" {
   scale = Scale.new(four_octaves, 4)
   expect [1000.0, 1999.0, 2000.0, 16_000.0].map(hz => scale.row_of(hz)) == [3, 3, 2, 0]
