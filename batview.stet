@@ -7,12 +7,16 @@ import ./ledger
 import ./peaks
 import ./ring { Ring }
 import ./scale { Scale }
+import ./view
 
 pub type Band = scale.Band
 pub type Count = scale.Count
 pub type Kind = ring.Kind
 pub type Ledger = ledger.Ledger
+pub type Row = scale.Row
+pub type Spot = view.Spot
 pub type Strip = ring.Strip
+pub type View = view.View
 
 pub data Settings {
   band: Band,
@@ -113,6 +117,18 @@ pub fn Picture.column(self, position: Int) -> [u8] {
 
   @ring.column(position)
 }
+
+// Returns the frequencies of each row of pixels, from the top down.
+pub fn Picture.rows(self) -> [Row] { @scale.rows }
+
+// Returns the y at which a frequency is shown, or none if it's outside the band.
+pub fn Picture.row_of(self, hz: F64) -> Int? { @scale.row_of(hz) }
+
+// Returns a window whose left edge is at the given position.
+pub fn Picture.view(self, left: Int, width: Count) -> View { View { picture: self, left, width } }
+
+// Returns a window with the newest pixel column at its right edge.
+pub fn Picture.latest(self, width: Count) -> View { @view(@end() - width, width) }
 
 // Adds one or more columns of the recording, which share the time from start to end equally. Each
 // has a level for every bin of the band, lowest first. Any time between the picture's end and start

@@ -1,0 +1,46 @@
+// A window on a picture, in the screen's coordinates.
+
+import ./batview { Picture }
+import ./ring { Kind, Strip }
+import ./scale { Count }
+
+// x counts from the window's left edge, and y from the top. The window may reach past either end of
+// what the picture holds, and is blank there.
+pub data View { picture: read Picture, left: Int, width: Count }
+
+// What a pixel covers. In a gap, the times are those of the whole gap.
+pub data Spot {
+  kind: Kind,
+  start: Moment,
+  end: Moment,
+  low_hz: F64,
+  high_hz: F64,
+  level: u8?,  // the strongest level there, or none if the data is missing
+}
+
+// Returns the position of the pixel column at x, or none if there's nothing there.
+pub fn View.position_at(self, x: Int) -> Int? {
+  claim (result is not none) == (0 <= x < @width and @picture.first() <= @left + x < @picture.end())
+  claim if result is some(position) { position == @left + x }
+
+  position = try @left.checked_add(x)
+  if 0 <= x < @width and @picture.first() <= position < @picture.end() { position } else { none }
+}
+
+internal fn View.strip_at(self, x: Int) -> Strip? { @picture.strip(try @position_at(x)) }
+
+// Translates a clicked pixel back to time and frequency. It returns none if the pixel is blank, or
+// outside the picture.
+pub fn View.locate(self, x: Int, y: Int) -> Spot? {
+  position = try @position_at(x)
+  row = try @picture.rows().get(y)
+  strip = @picture.strip(position)
+  Spot {
+    kind: strip.kind,
+    start: strip.start,
+    end: strip.end,
+    low_hz: row.low_hz,
+    high_hz: row.high_hz,
+    level: if strip.kind is :missing { none } else { @picture.column(position)[y] },
+  }
+}
