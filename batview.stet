@@ -16,6 +16,7 @@ pub type Ledger = ledger.Ledger
 pub type Row = scale.Row
 pub type Spot = view.Spot
 pub type Strip = ring.Strip
+pub type Tick = view.Tick
 pub type View = view.View
 
 pub data Settings {

@@ -1,5 +1,7 @@
 // A window on a picture, in the screen's coordinates.
 
+part ticks
+
 import ./batview { Picture }
 import ./ring { Kind, Strip }
 import ./scale { Count }
@@ -27,7 +29,7 @@ pub fn View.position_at(self, x: Int) -> Int? {
   if 0 <= x < @width and @picture.first() <= position < @picture.end() { position } else { none }
 }
 
-internal fn View.strip_at(self, x: Int) -> Strip? { @picture.strip(try @position_at(x)) }
+fn View.strip_at(self, x: Int) -> Strip? { @picture.strip(try @position_at(x)) }
 
 // Translates a clicked pixel back to time and frequency. It returns none if the pixel is blank, or
 // outside the picture.

@@ -52,3 +52,65 @@ test "a frequency leads to the row that shows it" {
   picture = played("#")
   expect picture.row_of(3000.0) == 0 and picture.row_of(1500.0) == 1
 }
+
+test round_step_over {
+  1us  => 1ms
+  20ms => 20ms
+  56ms => 100ms
+  11s  => 30s
+  31m  => 1h
+  61m  => 2h
+}
+
+fn ticks_of(view: View, spacing: Count) -> List<(Int, Int)> {
+  view.ticks(spacing).map(tick => (tick.x, tick.time.ms()))
+}
+
+test "ticks fall on round times" {
+  picture = played("#".repeat(38))
+  expect ticks_of(picture.view(0, 38), 8) == [(0, 0), (10, 10), (20, 20), (30, 30)]
+  expect ticks_of(picture.view(13, 20), 4) == [(2, 15), (7, 20), (12, 25), (17, 30)]
+}
+
+test "the time after a gap is marked, and a round time that would crowd it isn't" {
+  picture = played("#".repeat(10) + ".".repeat(94) + "#".repeat(14))
+  expect ticks_of(picture.view(0, 28), 5) == [(0, 0), (5, 5), (13, 103), (20, 110), (25, 115)]
+  expect picture.view(0, 28).ticks(5).map(tick => tick.is_resumption)
+    == [true, false, true, false, false]
+}
+
+test "a window with nothing at full width has no ticks" {
+  picture = played(each("", "   "))
+  expect picture.latest(10).ticks(1).is_empty()
+}
+
+type Note = call | pause | silence | hole
+type Small = Int where 1 <= it <= 50
+
+test "ticks are apart, in order, and agree with a click" (
+  notes: List<Note>,
+  back: Small,
+  width: Small,
+  spacing: Small,
+) {
+  scores = ["#######", "...", "............", "   "]
+  picture = played(notes.map(note => scores[Int(note)]).join(""))
+  view = picture.view(picture.end() - back, width)
+  ticks = view.ticks(spacing)
+  for i, tick in ticks {
+    spot = try view.locate(tick.x, 0)
+    expect spot.kind is :sound and spot.start <= tick.time < spot.end
+    if i > 0 {
+      expect tick.x - ticks[i - 1].x >= spacing and tick.time > ticks[i - 1].time
+    }
+  }
+
+  // Wherever time jumps, there's a tick, or one just before it.
+  for x in 1..width {
+    if view.locate(x, 0)?.kind == :sound
+        and view.locate(x - 1, 0) is some(before)
+        and before.kind is not :sound {
+      expect ticks.any(tick => tick.is_resumption and x - spacing < tick.x <= x)
+    }
+  }
+}
