@@ -1,8 +1,9 @@
 // A window on a picture, in the screen's coordinates.
 
-part ticks
+part drawing, ticks
 
 import ./batview { Picture }
+import ./colors
 import ./ring { Kind, Strip }
 import ./scale { Count }
 

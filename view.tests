@@ -87,14 +87,18 @@ test "a window with nothing at full width has no ticks" {
 type Note = call | pause | silence | hole
 type Small = Int where 1 <= it <= 50
 
+fn score_of(notes: [Note]) -> Text {
+  scores = ["#######", "...", "............", "   "]
+  notes.map(note => scores[Int(note)]).join("")
+}
+
 test "ticks are apart, in order, and agree with a click" (
   notes: List<Note>,
   back: Small,
   width: Small,
   spacing: Small,
 ) {
-  scores = ["#######", "...", "............", "   "]
-  picture = played(notes.map(note => scores[Int(note)]).join(""))
+  picture = played(score_of(notes))
   view = picture.view(picture.end() - back, width)
   ticks = view.ticks(spacing)
   for i, tick in ticks {
@@ -111,6 +115,31 @@ test "ticks are apart, in order, and agree with a click" (
         and view.locate(x - 1, 0) is some(before)
         and before.kind is not :sound {
       expect ticks.any(tick => tick.is_resumption and x - spacing < tick.x <= x)
+    }
+  }
+}
+
+test "every pixel has the color of what a click finds there" (
+  notes: List<Note>,
+  back: Small,
+  width: Small,
+  height: Small,
+) {
+  var picture = Picture.new(Settings { ..tiny, height }, ms(0))
+  play(edit picture, score_of(notes))
+  view = picture.view(picture.end() - back, width)
+  var rgba = List.filled(4 * width * height, u8(1))
+  view.draw(edit rgba)
+  for y in 0..height {
+    for x in 0..width {
+      expected = match view.locate(x, y) {
+        none => colors.background
+        some(Spot { kind: :sound, level: some(level), .. }) => colors.sound[level]
+        some(Spot { kind: :silence, level: some(level), .. }) => colors.silence[level]
+        else => colors.missing(view.left + x, y)
+      }
+
+      expect rgba.load_le32(4 * (y * width + x)) == expected
     }
   }
 }
