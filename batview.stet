@@ -19,6 +19,8 @@ pub type Strip = ring.Strip
 pub type Tick = view.Tick
 pub type View = view.View
 
+pub const ruler_height = view.ruler_height
+
 pub data Settings {
   band: Band,
   threshold: u8,  // A column is quiet if all its levels are below this.

@@ -1,6 +1,8 @@
 // A window on a picture, in the screen's coordinates.
 
-part drawing, ticks
+part drawing, ruler, ticks
+
+import time
 
 import ./batview { Picture }
 import ./colors

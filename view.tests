@@ -143,3 +143,41 @@ test "every pixel has the color of what a click finds there" (
     }
   }
 }
+
+expect label_of(ms(83_107_250)) == "23:05:07.250"
+expect label_of(ms(0) - 1us) == "23:59:59.999"
+
+// Returns a ruler's rows, with # for ink and = for a gap's bar.
+fn ruler_sketch(view: View, utc_offset: Duration) -> List<Text> {
+  var rgba = List.filled(4 * view.width * ruler_height, u8(1))
+  view.draw_ruler(edit rgba, utc_offset)
+  rgba.chunks(4 * view.width).map(row => {
+    row.chunks(4)
+      .map(pixel => {
+        color = pixel.load_le32(0)
+        if color == colors.ink { "#" } else if color == colors.background { " " } else { "=" }
+      })
+      .join("")
+  })
+}
+
+test "the ruler marks a gap, and labels the time after it in the local zone" {
+  picture = played(" ".repeat(567) + "#")
+  rows = ruler_sketch(picture.view(0, 77), 12h + 34m + 8s).map(row => Text(row.trim_end()))
+  expect rows[0] == "==#" and rows[3] == "==#" and rows[4] == "  #" and rows[16] == ""
+  expect rows[9..16] == [
+    "  #    #    ###         ###     #         ###   ###        #####  ###  #####",
+    "  #   ##   #   #       #   #   ##        #   # #   #       #     #   #     #",
+    "  #    #       #   #       #  # #    #   #   # #   #       ####  #        #",
+    "  #    #     ##          ##  #  #        #   #  ###            # ####    #",
+    "  #    #    #              # #####       #   # #   #           # #   #   #",
+    "  #    #   #       #   #   #    #    #   #   # #   #       #   # #   #   #",
+    "  #   ###  #####        ###     #         ###   ###    #    ###   ###    #",
+  ]
+}
+
+test "a label that doesn't fit is left out, and its tick isn't" {
+  picture = played("#")
+  rows = ruler_sketch(picture.view(0, each(1, 40, 74)), 0s)
+  expect rows[..16].all(row => row.trim_end() == "#")
+}
