@@ -3,6 +3,7 @@
 
 pub module
 
+import ./decibels
 import ./ledger
 import ./peaks
 import ./ring { Ring }
@@ -11,8 +12,10 @@ import ./view
 
 pub type Band = scale.Band
 pub type Count = scale.Count
+pub type DecibelRange = decibels.DecibelRange
 pub type Kind = ring.Kind
 pub type Ledger = ledger.Ledger
+pub type NotANumber = decibels.NotANumber
 pub type Row = scale.Row
 pub type Spot = view.Spot
 pub type Strip = ring.Strip
