@@ -6,54 +6,58 @@ part of view
 // recording or after a gap, it's when that column begins. Elsewhere it's a round time.
 pub data Tick { x: Int, time: Moment, is_resumption: Bool }
 
-// Returns ticks from left to right, at least `spacing` pixels apart, and never inside a gap. The
-// times after gaps come first in line, since a reader can't work those out from their neighbors.
+// Returns ticks from left to right, at least `spacing` pixels apart, and never inside a gap. A
+// reader can't work out the time after a gap from its neighbors, so those ticks are given room
+// first.
 pub fn View.ticks(self, spacing: Count) -> List<Tick> {
-  step = @round_step(spacing) else return []
-  resumptions = @resumptions(spacing)
-  var ticks = List<Tick>(), upcoming = resumptions[..]
-  for x in 0..@width {
-    if upcoming.first() is some(next) and next.x - x < spacing {
-      if next.x == x {
-        ticks.push(next)
-        upcoming = upcoming[1..]
-      }
-
-      continue
-    }
-
-    strip = @sound_at(x) else continue
-    time = strip.start.round_up(step)
-    if time < strip.end and has_room(ticks, x, spacing) {
-      ticks.push(Tick { x, time, is_resumption: false })
-    }
+  var ticks = List<Tick>(), is_crowded = List.filled(@width, false)
+  for tick in @resumptions() + @round_times(spacing) {
+    if is_crowded[tick.x] { continue }
+    is_crowded[max(tick.x - spacing + 1, 0)..min(tick.x + spacing, @width)].fill(true)
+    ticks.push(tick)
   }
 
+  ticks.sort_by(tick => tick.x)
   ticks
 }
 
-fn has_room(ticks: [Tick], x: Int, spacing: Count) -> Bool {
-  last = ticks.last() else return true
-  x - last.x >= spacing
+// Returns a tick for each place where time resumes. The longest jump is first, since that's where a
+// bat's pass begins.
+fn View.resumptions(self) -> List<Tick> {
+  var jumps = List<(Duration, Tick)>()
+  for x in 0..@width {
+    strip = @sound_at(x) else continue
+    jump = @jump_before(@left + x) else continue
+    jumps.push((jump, Tick { x, time: strip.start, is_resumption: true }))
+  }
+
+  jumps.sort_by(((jump, _)) => -jump)
+  jumps.map(((_, tick)) => tick)
+}
+
+// Returns the length of the gap that ends at a position, or 0 for the start of the recording.
+fn View.jump_before(self, position: Int) -> Duration? {
+  if position == 0 { return 0s }
+  if position == @picture.first() { return none }
+  before = @picture.strip(position - 1)
+  if before.kind is :sound { none } else { before.end - before.start }
+}
+
+fn View.round_times(self, spacing: Count) -> List<Tick> {
+  step = @round_step(spacing) else return []
+  var ticks = List<Tick>()
+  for x in 0..@width {
+    strip = @sound_at(x) else continue
+    round = strip.start.round_up(step)
+    if round < strip.end { ticks.push(Tick { x, time: round, is_resumption: false }) }
+  }
+
+  ticks
 }
 
 fn View.sound_at(self, x: Int) -> Strip? {
   strip = try @strip_at(x)
   if strip.kind is :sound { strip } else { none }
-}
-
-fn View.resumptions(self, spacing: Count) -> List<Tick> {
-  var ticks = List<Tick>()
-  for x in 0..@width {
-    strip = @sound_at(x) else continue
-    position = @left + x
-    follows_gap = position > @picture.first() and @picture.strip(position - 1).kind is not :sound
-    if (position == 0 or follows_gap) and has_room(ticks, x, spacing) {
-      ticks.push(Tick { x, time: strip.start, is_resumption: true })
-    }
-  }
-
-  ticks
 }
 
 // Returns a round step that takes up at least `spacing` of this window's average columns, or none

@@ -79,6 +79,11 @@ test "the time after a gap is marked, and a round time that would crowd it isn't
     == [true, false, true, false, false]
 }
 
+test "of two gaps that are close together, the longer gets the tick" {
+  picture = played("#" + ".".repeat(9) + "#" + ".".repeat(500) + "#")
+  expect ticks_of(picture.view(0, 11), 10) == [(9, 510)]
+}
+
 test "a window with nothing at full width has no ticks" {
   picture = played(each("", "   "))
   expect picture.latest(10).ticks(1).is_empty()
@@ -109,12 +114,12 @@ test "ticks are apart, in order, and agree with a click" (
     }
   }
 
-  // Wherever time jumps, there's a tick, or one just before it.
+  // Wherever time jumps, there's a tick, or one too near to leave room for it.
   for x in 1..width {
     if view.locate(x, 0)?.kind == :sound
         and view.locate(x - 1, 0) is some(before)
         and before.kind is not :sound {
-      expect ticks.any(tick => tick.is_resumption and x - spacing < tick.x <= x)
+      expect ticks.any(tick => tick.is_resumption and (tick.x - x).abs() < spacing)
     }
   }
 }
