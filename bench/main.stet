@@ -1,0 +1,53 @@
+// Times the package on columns of 236 bins, painted as 256 rows. A twelve-hour night has 65
+// million.
+import random
+
+import batview { Band, DecibelRange, Picture, Settings }
+
+const bin_count = 236
+const batch_size = 1500
+
+fn report(name: Str, count: Int, unit: Str, work: fn()) {
+  start = Clock.monotonic()
+  work()
+  nanoseconds = (Clock.monotonic() - start).float_seconds() * 1e9 / F64(count)
+  Console.print("{name.pad_end(32)}{nanoseconds.to_fixed(1).pad_start(10)} ns a {unit}")
+}
+
+// Pushes the same levels again and again, `size` columns at a time.
+fn time_pushes(name: Str, edit picture: Picture, levels: [u8], size: Int, rounds: Int) {
+  report(name, rounds * levels.size / bin_count, "column", () => {
+    for _ in 0..rounds {
+      for batch in levels.chunks(size * bin_count) {
+        now = picture.ledger.end
+        picture.push(now, now + 667us * size, batch) catch e { panic("{e}") }
+      }
+    }
+  })
+}
+
+fn main() {
+  settings = Settings { band: Band.of_fft(384_000, 512, 20, 255), threshold: 100 }
+  var picture = Picture.new(settings, Moment.epoch()), rng = random.new(1)
+  quiet = List.filled_by(batch_size * bin_count, _ => u8(rng.below(100)))
+  time_pushes("quiet, in batches", edit picture, quiet, batch_size, 10_000)
+  time_pushes("quiet, too large for the cache", edit picture, quiet.repeat(1000), batch_size, 10)
+  time_pushes("quiet, one at a time", edit picture, quiet, 1, 1000)
+  time_pushes("all loud", edit picture, rng.bytes(quiet.size), batch_size, 1000)
+
+  range = DecibelRange { floor_db: -90.0, ceiling_db: -20.0 }
+  decibels = quiet.map(level => -F32(level))
+  var levels = copy quiet
+  report("from decibels", 2000 * batch_size, "column", () => {
+    for _ in 0..2000 {
+      range.convert(decibels, edit levels) catch e { panic("{e}") }
+    }
+  })
+
+  for width in [1920, 2048] {
+    var rgba = List.filled(4 * width * settings.height, u8(0))
+    report("drawing {width} by 256", 300, "frame", () => {
+      for _ in 0..300 { picture.latest(width).draw(edit rgba) }
+    })
+  }
+}
