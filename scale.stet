@@ -34,11 +34,40 @@ fn Band.bin_floor(self, bin: Int) -> F64 {
 pub data Row { low_hz: F64, high_hz: F64, first_bin: Size, last_bin: Size }
 
 // The rows are in the screen's order, with the highest frequencies first.
-pub type Scale { pub readonly bin_count: Count, pub readonly rows: List<Row> }
+//
+// Rows differ in width, so looping over each one's bins is slow. Instead, `runs` has tiers of
+// bin_count levels, where tier t holds the strongest of the 2^t bins that start at each bin.
+// Vectors fill those quickly, and any row is just two runs of one tier, which may overlap.
+pub type Scale {
+  pub readonly bin_count: Count,
+  pub readonly rows: List<Row>,
+  tier_count: Tier,
+  probes: List<Probe>,
+  runs: List<u8>,
+}
+
+type Tier = Int where 0 <= it <= 31
+
+// Where in `runs` to find the run that starts a row, and the one that ends it.
+data Probe { low: Size, high: Size }
 
 pub fn Scale.new(band: Band, height: Count) -> Scale {
   require band.is_valid()
 
+  rows = rows_of(band, height)
+  var probes = List<Probe>(), tier_count = 1
+  for row in rows {
+    tier = u64(row.last_bin - row.first_bin + 1).bit_width() - 1
+    tier_count = max(tier_count, tier + 1)
+    base = tier * band.bin_count
+    probes.push(Probe { low: base + row.first_bin, high: base + row.last_bin + 1 - (1 << tier) })
+  }
+
+  runs = List.filled(tier_count * band.bin_count, u8(0))
+  Scale { bin_count: band.bin_count, rows, tier_count, probes, runs }
+}
+
+fn rows_of(band: Band, height: Count) -> List<Row> {
   // Counting in octaves keeps whole octaves exact, where 8 to the power of 2/3 falls short of 4.
   octaves = (band.high_hz / band.low_hz).log2()
 
@@ -58,18 +87,37 @@ pub fn Scale.new(band: Band, height: Count) -> Scale {
     high_hz = low_hz
   }
 
-  Scale { bin_count: band.bin_count, rows }
+  rows
 }
 
 // Sets each pixel to the strongest of the levels that its row covers.
-pub fn Scale.paint(self, levels: [u8], edit pixels: [u8]) {
+pub simd fn Scale.paint(edit self, levels: [u8], edit pixels: [u8]) {
   require levels.size == @bin_count, pixels.size == @rows.size
 
-  for y, row in @rows {
-    var strongest = u8(0)
-    for level in levels[row.first_bin..row.last_bin + 1] { strongest = max(strongest, level) }
-    pixels[y] = strongest
+  @runs[..@bin_count].copy_from(levels)
+  for tier in 1..@tier_count {
+    base = tier * @bin_count
+    double_runs(
+      @runs[base - @bin_count..base],
+      1 << (tier - 1),
+      edit @runs[base..base + @bin_count],
+    )
   }
+
+  read_probes(@runs, @probes, edit pixels)
+}
+
+// Joins each run of `length` bins to the one that follows it.
+inline fn double_runs(runs: [u8], length: Size, edit doubled: [u8]) {
+  require doubled.size == runs.size, length <= runs.size
+
+  for bin in 0..runs.size - length { doubled[bin] = max(runs[bin], runs[bin + length]) }
+}
+
+inline fn read_probes(runs: [u8], probes: [Probe], edit pixels: [u8]) {
+  require pixels.size == probes.size
+
+  for y, probe in probes { pixels[y] = max(runs[probe.low], runs[probe.high]) }
 }
 
 // Returns the row that shows a frequency, or none if it's outside the band.

@@ -4,7 +4,7 @@ type Small = Int where 1 <= it <= 80
 
 const four_octaves = Band { low_hz: 1000.0, high_hz: 16_000.0, bin_count: 15 }
 
-fn painted(scale: Scale, levels: [u8]) -> List<u8> {
+fn painted(take scale: Scale, levels: [u8]) -> List<u8> {
   var pixels = List.filled(scale.rows.size, u8(0))
   scale.paint(levels, edit pixels)
   pixels
