@@ -140,14 +140,32 @@ pub fn Picture.latest(self, width: Count) -> View { @view(@end() - width, width)
 // has a level for every bin of the band, lowest first. Any time between the picture's end and start
 // is marked as missing.
 pub fn Picture.push(edit self, start: Moment, end: Moment, levels: [u8]) fails BadInput {
+  spec count = levels.size / (old @settings).band.bin_count
+  claim succeeds
+    == (count >= 1
+      and levels.size == count * @settings.band.bin_count
+      and start >= old @ledger.end
+      and (end - start).micros() >= count)
+
+  claim if fails { identical(self, old self) }
+
+  // The hole before the columns is all counted as missing, and none of their own time is.
+  claim if succeeds { @ledger.end == end and @ledger.start == old @ledger.start }
+  claim if succeeds {
+    @ledger.missing == old @ledger.missing + (start - old @ledger.end)
+  }
+
   bin_count = @settings.band.bin_count
   if levels.is_empty() or levels.size % bin_count != 0 { fail :partial_column }
-  batch = Batch { start, end, levels, bin_count, size: levels.size / bin_count }
-  if (end - start).micros() < batch.size { fail :too_brief }
+  size = levels.size / bin_count
+  if (end - start).micros() < size { fail :too_brief }
   @mark_missing(start)
 
+  batch = Batch { start, end, levels, bin_count, size }
   var index = 0
   while index < batch.size {
+    invariant 0 <= index <= batch.size and @ledger.end == batch.time_of(index)
+    invariant @ledger.missing == old @ledger.missing + (start - old @ledger.end)
     decreases batch.size - index
 
     quiet_count =
@@ -156,7 +174,7 @@ pub fn Picture.push(edit self, start: Moment, end: Moment, levels: [u8]) fails B
     index += quiet_count
     if index == batch.size { break }
 
-    @display(batch, index)
+    @display(batch, index, index + 1)
     @silence = Silence { position: @ring.end }
     index += 1
   }
@@ -165,6 +183,11 @@ pub fn Picture.push(edit self, start: Moment, end: Moment, levels: [u8]) fails B
 // Records that there's no data from the picture's end until the given time, as when a recorder has
 // stopped before dawn.
 pub fn Picture.mark_missing(edit self, until: Moment) fails BadInput {
+  claim fails == (until < old @ledger.end)
+  claim if fails { identical(self, old self) }
+  claim if succeeds { @ledger.end == until and @ledger.start == old @ledger.start }
+  claim @ledger.displayed == old @ledger.displayed and @ledger.silent == old @ledger.silent
+
   if until < @ledger.end { fail :overlaps(@ledger.end) }
   if until == @ledger.end { return }
 
@@ -185,21 +208,34 @@ fn Picture.put_gap(edit self, from: Int, to: Int, strip: Strip) {
   @ring.splice(from, to, strip, @canvas, @settings.gap_width)
 }
 
-// Adds one of a batch's columns at full width.
-fn Picture.display(edit self, batch: Batch, index: Int) {
-  end = batch.time_of(index + 1)
-  @scale.paint(batch.columns(index, index + 1), edit @canvas)
-  @ring.push(Strip { kind: :sound, start: @ledger.end, end }, @canvas)
-  @ledger.advance(:sound, end)
+// Adds the batch's columns in from..to at full width.
+fn Picture.display(edit self, batch: Batch, from: Int, to: Int) {
+  require 0 <= from <= to <= batch.size
+  claim @ledger.end == if from < to { batch.time_of(to) } else { old @ledger.end }
+  claim @ledger.missing == old @ledger.missing and @ledger.start == old @ledger.start
+
+  for index in from..to {
+    invariant @ledger.end == if from < index { batch.time_of(index) } else { old @ledger.end }
+
+    end = batch.time_of(index + 1)
+    @scale.paint(batch.columns(index, index + 1), edit @canvas)
+    @ring.push(Strip { kind: :sound, start: @ledger.end, end }, @canvas)
+    @ledger.advance(:sound, end)
+  }
 }
 
 // Adds the batch's columns in from..to to the silence that the picture ends in. Those that go
 // straight into a gap are never painted singly, which is what makes a quiet night fast.
 fn Picture.add_quiet(edit self, batch: Batch, from: Int, to: Int) {
+  require 0 <= from < to <= batch.size
+  proved require batch.is_quiet(from, to, @settings.threshold)
+  claim @ledger.end == batch.time_of(to)
+  claim @ledger.missing == old @ledger.missing and @ledger.start == old @ledger.start
+
   size_before = @silence.size
   @silence.size += to - from
   if @silence.size <= @settings.fold_after {
-    for index in from..to { @display(batch, index) }
+    @display(batch, from, to)
     return
   }
 
@@ -207,15 +243,18 @@ fn Picture.add_quiet(edit self, batch: Batch, from: Int, to: Int) {
   margin = Int(@settings.margin)
   fold_from = from + max(margin - size_before, 0)
   fold_to = max(to - margin, fold_from)
-  for index in from..fold_from { @display(batch, index) }
+  @display(batch, from, fold_from)
   @fold(batch, fold_from, fold_to, kept: margin - (to - fold_to))
-  for index in fold_to..to { @display(batch, index) }
+  @display(batch, fold_to, to)
 }
 
 // Makes one gap of the silence after its first margin, except for the ring's last `kept` columns.
 // If none are kept, the gap may also take in the batch's columns in from..to.
 fn Picture.fold(edit self, batch: Batch, from: Int, to: Int, kept: Int = 0) {
-  require kept == 0 or from == to
+  require 0 <= from <= to <= batch.size, kept == 0 or from == to
+  proved require batch.is_quiet(from, to, @settings.threshold)
+  claim @ledger.end == if from < to { batch.time_of(to) } else { old @ledger.end }
+  claim @ledger.missing == old @ledger.missing and @ledger.start == old @ledger.start
 
   gap_from = @silence.position + @settings.margin
   gap_to = @ring.end - kept
@@ -245,12 +284,19 @@ fn Picture.time_at(self, position: Int) -> Moment {
 
 // The columns of one call of push.
 data Batch { start: Moment, end: Moment, levels: [u8], bin_count: Count, size: Size }
+  where size >= 1 and start <= end
 
 fn Batch.columns(self, from: Int, to: Int) -> [u8] { @levels[from * @bin_count..to * @bin_count] }
 
+spec fn Batch.is_quiet(self, from: Int, to: Int, threshold: u8) -> Bool {
+  every i, level in @levels {
+    if from * @bin_count <= i < to * @bin_count { level < threshold }
+  }
+}
+
 // Returns when a column begins. Each time is rounded down by itself, so errors don't add up.
 fn Batch.time_of(self, index: Int) -> Moment {
-  require 0 <= index <= @size, @size >= 1, @start <= @end
+  require 0 <= index <= @size
 
   @start + ((@end - @start).micros().mul_div(index, @size, :floor) else never) * 1us
 }
