@@ -16,8 +16,30 @@ pub simd fn quiet_prefix(levels: [u8], threshold: u8) -> Size {
 // Raises each peak to the strongest level at its index in any of the columns, which lie end to end.
 pub simd fn hold(edit peaks: [u8], columns: [u8]) {
   require peaks.size > 0, columns.size % peaks.size == 0
-
-  for column in columns.chunks(peaks.size) {
-    for i, level in column { peaks[i] = max(peaks[i], level) }
+  spec size = (old peaks).size
+  claim every i in 0..size {
+    is_held(peaks[i], (old peaks)[i], columns, size, i, columns.size / size)
   }
+
+  for column in 0..columns.size / peaks.size {
+    invariant every i in 0..size { is_held(peaks[i], (old peaks)[i], columns, size, i, column) }
+
+    raise(edit peaks, columns[column * peaks.size..(column + 1) * peaks.size])
+  }
+}
+
+inline fn raise(edit peaks: [u8], levels: [u8]) {
+  require levels.size == peaks.size
+  claim every i, level in levels { peaks[i] == max((old peaks)[i], level) }
+
+  for i, level in levels { peaks[i] = max(peaks[i], level) }
+}
+
+// Whether `peak` is the strongest of `before` and level i of the first `count` columns.
+pub spec fn is_held(peak: u8, before: u8, columns: [u8], size: Int, i: Int, count: Int) -> Bool {
+  0 <= i < size
+    and count * size <= columns.size
+    and before <= peak
+    and (every column in 0..count { columns[column * size + i] <= peak })
+    and (peak == before or any column in 0..count { columns[column * size + i] == peak })
 }

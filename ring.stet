@@ -18,6 +18,8 @@ pub type Ring {
   pub readonly first: Size = 0,
   pub readonly end: Size = 0,
 }
+  claim @strips.size >= 1 and @pixels.size == @strips.size * @height
+  claim @first <= @end <= @first + @strips.size
 
 pub fn Ring.new(capacity: Int, height: Count) -> Ring {
   require 1 <= capacity < 1 << 32
@@ -48,6 +50,14 @@ pub fn Ring.column(self, position: Int) -> [u8] {
 // Adds a column, over the oldest one if the ring is full.
 pub fn Ring.push(edit self, strip: Strip, pixels: [u8]) {
   require pixels.size == @height
+  claim @end == old @end + 1 and @first == max(old @first, @end - @strips.size)
+  claim @strip(@end - 1) == strip and @column(@end - 1) == pixels
+
+  // Wrapping never disturbs a column that the ring still holds.
+  claim every position in @first..@end - 1 {
+    @strip(position) == (old self).strip(position)
+      and @column(position) == (old self).column(position)
+  }
 
   slot = @slot(@end)
   @strips[slot] = strip
