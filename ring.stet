@@ -54,10 +54,7 @@ pub fn Ring.push(edit self, strip: Strip, pixels: [u8]) {
   claim @strip(@end - 1) == strip and @column(@end - 1) == pixels
 
   // Wrapping never disturbs a column that the ring still holds.
-  claim every position in @first..@end - 1 {
-    @strip(position) == (old self).strip(position)
-      and @column(position) == (old self).column(position)
-  }
+  claim every position in @first..@end - 1 { @has_column_of(old self, position, position) }
 
   slot = @slot(@end)
   @strips[slot] = strip
@@ -71,16 +68,77 @@ pub fn Ring.push(edit self, strip: Strip, pixels: [u8]) {
 // replaces.
 pub fn Ring.splice(edit self, from: Int, to: Int, strip: Strip, pixels: [u8], width: Count) {
   require @first <= from <= to <= @end, to == @end or width <= to - from
+  claim @end == old @end + width - (to - from) and @first >= old @first
+  claim every position in @first..@end {
+    if position < from {
+      @has_column_of(old self, position, position)
+    } else if position < from + width {
+      @strip(position) == strip and @column(position) == pixels
+    } else {
+      @has_column_of(old self, position, position - (from + width) + to)
+    }
+  }
 
   old_end = @end
   @end = from
-  for _ in 0..width { @push(strip, pixels) }
+  for done in 0..width {
+    invariant @end == from + done and @first >= old @first
+    invariant if to < old_end { @first == old @first }
+    invariant every position in @first..from { @has_column_of(old self, position, position) }
+    invariant every position in max(@first, from)..@end {
+      @strip(position) == strip and @column(position) == pixels
+    }
 
-  for position in to..old_end {
-    source = @slot(position)
-    target = @slot(@end)
-    @strips[target] = @strips[source]
-    @pixels.copy_items(source * @height, target * @height, @height)
-    @end += 1
+    invariant every position in to..old_end { @has_slot_of(old self, position, position) }
+
+    @push(strip, pixels)
   }
+
+  for source in to..old_end {
+    invariant @end == from + width + source - to
+    invariant every position in @first..from { @has_column_of(old self, position, position) }
+    invariant every position in max(@first, from)..from + width {
+      @strip(position) == strip and @column(position) == pixels
+    }
+
+    invariant every position in max(@first, from + width)..@end {
+      @has_column_of(old self, position, position - (from + width) + to)
+    }
+
+    invariant every position in source..old_end { @has_slot_of(old self, position, position) }
+
+    @move_to_end(source)
+  }
+}
+
+fn Ring.move_to_end(edit self, position: Size) {
+  require @end <= position < @first + @strips.size
+  claim @end == old @end + 1 and @has_slot_of(old self, old @end, position)
+  claim every other in @first..@first + @strips.size {
+    other == old @end or @has_slot_of(old self, other, other)
+  }
+
+  source = @slot(position)
+  target = @slot(@end)
+  @strips[target] = @strips[source]
+  @pixels.copy_items(source * @height, target * @height, @height)
+  @end += 1
+}
+
+spec fn Ring.has_slot_of(self, other: Ring, position: Int, other_position: Int) -> Bool {
+  slot = position % @strips.size
+  other_slot = other_position % other.strips.size
+  position >= 0
+    and other_position >= 0
+    and @strips[slot] == other.strips[other_slot]
+    and @pixels[slot * @height..(slot + 1) * @height]
+      == other.pixels[other_slot * other.height..(other_slot + 1) * other.height]
+}
+
+// Whether the column at a position is the one that another ring has at other_position.
+pub spec fn Ring.has_column_of(self, other: Ring, position: Int, other_position: Int) -> Bool {
+  @first <= position < @end
+    and other.first <= other_position < other.end
+    and @strip(position) == other.strip(other_position)
+    and @column(position) == other.column(other_position)
 }
