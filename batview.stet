@@ -72,6 +72,18 @@ pub type Picture {
   canvas: List<u8>,     // the pixel column that's being painted
   bin_peaks: List<u8>,  // the strongest level of each bin, in the columns that are being folded
 }
+  claim @settings.fold_after >= @settings.gap_width + 2 * Int(@settings.margin)
+
+  // Nothing loud is in a folded silence, or among the columns that may yet be folded.
+  claim every position in @ring.first..@ring.end {
+    if @ring.strip(position).kind is :silence or position >= @silence.position {
+      is_below(@ring.column(position), @settings.threshold)
+    }
+  }
+
+spec fn is_below(levels: [u8], threshold: u8) -> Bool {
+  every level in levels { level < threshold }
+}
 
 // The run of quiet columns that the picture ends in, which may be empty.
 data Silence { position: Size, size: Int = 0 }
@@ -174,8 +186,9 @@ pub fn Picture.push(edit self, start: Moment, end: Moment, levels: [u8]) fails B
     index += quiet_count
     if index == batch.size { break }
 
+    // This column is a call, so no silence can start until after it.
+    @silence = Silence { position: @ring.end + 1 }
     @display(batch, index, index + 1)
-    @silence = Silence { position: @ring.end }
     index += 1
   }
 }
@@ -193,10 +206,10 @@ pub fn Picture.mark_missing(edit self, until: Moment) fails BadInput {
 
   // A hole that follows another only lengthens it.
   position = @ring.end - if @ends_in_hole() { @settings.gap_width } else { 0 }
+  @silence = Silence { position: position + @settings.gap_width }
   @canvas.fill(0)
   @put_gap(position, @ring.end, Strip { kind: :missing, start: @time_at(position), end: until })
   @ledger.advance(:missing, until)
-  @silence = Silence { position: @ring.end }
 }
 
 fn Picture.ends_in_hole(self) -> Bool {
@@ -205,12 +218,20 @@ fn Picture.ends_in_hole(self) -> Bool {
 
 // Replaces the pixel columns in from..to by a gap that shows the canvas.
 fn Picture.put_gap(edit self, from: Int, to: Int, strip: Strip) {
+  proved require is_below(@canvas, @settings.threshold)
+    or (strip.kind is :missing
+      and to == @ring.end
+      and @silence.position == from + @settings.gap_width)
+  proved require to == @ring.end or from >= @silence.position
+
   @ring.splice(from, to, strip, @canvas, @settings.gap_width)
 }
 
 // Adds the batch's columns in from..to at full width.
 fn Picture.display(edit self, batch: Batch, from: Int, to: Int) {
   require 0 <= from <= to <= batch.size
+  proved require batch.is_quiet(from, to, @settings.threshold)
+    or @ring.end + to - from <= @silence.position
   claim @ledger.end == if from < to { batch.time_of(to) } else { old @ledger.end }
   claim @ledger.missing == old @ledger.missing and @ledger.start == old @ledger.start
 
@@ -251,7 +272,7 @@ fn Picture.add_quiet(edit self, batch: Batch, from: Int, to: Int) {
 // Makes one gap of the silence after its first margin, except for the ring's last `kept` columns.
 // If none are kept, the gap may also take in the batch's columns in from..to.
 fn Picture.fold(edit self, batch: Batch, from: Int, to: Int, kept: Int = 0) {
-  require 0 <= from <= to <= batch.size, kept == 0 or from == to
+  require 0 <= from <= to <= batch.size, kept == 0 or from == to, @settings.threshold > 0
   proved require batch.is_quiet(from, to, @settings.threshold)
   claim @ledger.end == if from < to { batch.time_of(to) } else { old @ledger.end }
   claim @ledger.missing == old @ledger.missing and @ledger.start == old @ledger.start
@@ -269,6 +290,8 @@ fn Picture.fold(edit self, batch: Batch, from: Int, to: Int, kept: Int = 0) {
   }
 
   for position in gap_from..gap_to {
+    invariant is_below(@canvas, @settings.threshold)
+
     peaks.hold(edit @canvas, @ring.column(position))
     strip = @ring.strip(position)
     if strip.kind is :sound { @ledger.fold(strip.end - strip.start) }
