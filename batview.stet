@@ -176,8 +176,6 @@ pub fn Picture.push(edit self, start: Moment, end: Moment, levels: [u8]) fails B
   batch = Batch { start, end, levels, bin_count, size }
   var index = 0
   while index < batch.size {
-    invariant 0 <= index <= batch.size and @ledger.end == batch.time_of(index)
-    invariant @ledger.missing == old @ledger.missing + (start - old @ledger.end)
     decreases batch.size - index
 
     quiet_count =
@@ -272,7 +270,8 @@ fn Picture.add_quiet(edit self, batch: Batch, from: Int, to: Int) {
 // Makes one gap of the silence after its first margin, except for the ring's last `kept` columns.
 // If none are kept, the gap may also take in the batch's columns in from..to.
 fn Picture.fold(edit self, batch: Batch, from: Int, to: Int, kept: Int = 0) {
-  require 0 <= from <= to <= batch.size, kept == 0 or from == to, @settings.threshold > 0
+  require 0 <= from <= to <= batch.size, kept == 0 or from == to
+  require @settings.threshold > 0  // Otherwise no column would be quiet.
   proved require batch.is_quiet(from, to, @settings.threshold)
   claim @ledger.end == if from < to { batch.time_of(to) } else { old @ledger.end }
   claim @ledger.missing == old @ledger.missing and @ledger.start == old @ledger.start

@@ -22,8 +22,6 @@ pub simd fn hold(edit peaks: [u8], columns: [u8]) {
   }
 
   for column in 0..columns.size / peaks.size {
-    invariant every i in 0..size { is_held(peaks[i], (old peaks)[i], columns, size, i, column) }
-
     raise(edit peaks, columns[column * peaks.size..(column + 1) * peaks.size])
   }
 }

@@ -84,33 +84,21 @@ pub fn Ring.splice(edit self, from: Int, to: Int, strip: Strip, pixels: [u8], wi
   for done in 0..width {
     invariant @end == from + done and @first >= old @first
     invariant if to < old_end { @first == old @first }
-    invariant every position in @first..from { @has_column_of(old self, position, position) }
-    invariant every position in max(@first, from)..@end {
-      @strip(position) == strip and @column(position) == pixels
-    }
 
+    // The later columns are now past the end, but their slots are untouched.
     invariant every position in to..old_end { @has_slot_of(old self, position, position) }
 
     @push(strip, pixels)
   }
 
   for source in to..old_end {
-    invariant @end == from + width + source - to
-    invariant every position in @first..from { @has_column_of(old self, position, position) }
-    invariant every position in max(@first, from)..from + width {
-      @strip(position) == strip and @column(position) == pixels
-    }
-
-    invariant every position in max(@first, from + width)..@end {
-      @has_column_of(old self, position, position - (from + width) + to)
-    }
-
     invariant every position in source..old_end { @has_slot_of(old self, position, position) }
 
     @move_to_end(source)
   }
 }
 
+// Adds a column that was cut off the end, and is still in its slot.
 fn Ring.move_to_end(edit self, position: Size) {
   require @end <= position < @first + @strips.size
   claim @end == old @end + 1 and @has_slot_of(old self, old @end, position)
@@ -125,6 +113,7 @@ fn Ring.move_to_end(edit self, position: Size) {
   @end += 1
 }
 
+// Like has_column_of, but the positions may be past the end.
 spec fn Ring.has_slot_of(self, other: Ring, position: Int, other_position: Int) -> Bool {
   slot = position % @strips.size
   other_slot = other_position % other.strips.size

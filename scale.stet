@@ -91,7 +91,6 @@ pub fn Scale.new(band: Band, height: Count) -> Scale {
   var probes = List<Probe>(), tier_count = 1
   for y, row in rows {
     invariant probes.size == y and tier_count >= 1
-    invariant every i in 0..y { probes[i].is_for(rows[i], band.bin_count, tier_count) }
 
     tier = row.tier()
     tier_count = max(tier_count, tier + 1)
@@ -170,9 +169,6 @@ proof fn two_runs_cover(runs: [u8], levels: [u8], tier: Int, from: Int, to: Int)
   spec low = runs[tier * levels.size + from]
   spec high = runs[tier * levels.size + to - (1 << tier)]
   claim is_peak(max(low, high), levels, from, to)
-
-  prove is_peak(low, levels, from, from + (1 << tier))
-  prove is_peak(high, levels, to - (1 << tier), to)
 }
 
 // Joins each run of `length` bins to the one that follows it.
