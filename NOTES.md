@@ -10,4 +10,17 @@
 3. No time is lost or counted twice. Displayed and folded durations add up exactly to the elapsed time.
 4. A time when nothing was recorded never passes for a time when no bats flew.
 5. A click or a tick gives the time and frequency of what's drawn there, however often the buffer has wrapped.
-6. The picture depends only on the recording, and not on how it was cut into batches. Input that's refused changes nothing.
+6. The picture depends only on the columns and their times, and not on how they were cut into batches. Input that's refused changes nothing.
+
+## Other rules
+- A bin that overlaps a row at all counts toward it, so one bin can show in several rows.
+- A silence is shown at full width until it's long enough to fold, so the picture's newest end can shrink.
+- Missing data ends a silence. The quiet columns on each side are judged separately, and keep their own margins.
+- Every pixel column of a gap covers the whole gap. It shows each row's strongest level there, and a click gives the gap's start and end.
+- Holes that follow each other make one gap. A click on it has no level.
+- The times of columns inside a batch are rounded down to a microsecond.
+- Settings are refused if the band doesn't rise from above 0 Hz, or if a fold could make a silence wider.
+- Decibels outside the range take level 0 or 255. A NaN is refused.
+- Ticks go first where time resumes, longest gap first, and then at round times where there's room. None is inside a gap.
+- The ruler's labels are cut to the millisecond, and one that would run off the right edge is left out.
+- A window is blank where it reaches past the history, and a click there finds nothing.

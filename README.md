@@ -1,2 +1,72 @@
 # batview
-Paints a scrolling sound picture into a circular pixel buffer, and folds the silences between bat calls into narrow gaps.
+Paints a night of bat recordings as a scrolling sound picture, without the silence. You give it timestamped columns of energy by frequency. It keeps each call at full width on a logarithmic frequency scale, folds long silences into narrow blue gaps, and marks missing data with stripes. It draws the result with a time ruler, and translates a click back to time and frequency. The pixels live in a circular buffer of fixed size, and the package reads no file and no clock.
+
+## Using it
+Add the package with `stet add DIR survey/batview`, where DIR is this folder.
+
+```stet
+import survey/batview { Band, Picture, Settings }
+
+fn main() {
+  // Bins 20 to 255 of a 512-point FFT at 384 kHz, which is 15 to 192 kHz.
+  band = Band.of_fft(384_000, 512, 20, 255)
+  dusk = Moment.from_seconds(1_814_479_200)
+  var picture = Picture.new(Settings { band, threshold: 100 }, dusk)
+
+  // One second of 750 columns, end to end. Only bin 60, in column 300, is loud.
+  var levels = List.filled(750 * band.bin_count, u8(20))
+  levels[300 * band.bin_count + (60 - 20)] = 240
+  picture.push(dusk, dusk + 1s, levels)
+
+  view = picture.latest(800)
+  var rgba = List.filled(4 * 800 * picture.settings.height, u8(0))
+  view.draw(edit rgba)
+
+  // This prints "2027-07-01T22:00:00.400Z at 45 kHz".
+  if view.locate(779, 144) is some(spot) {
+    Console.print("{spot.start} at {(spot.low_hz / 1000.0).to_fixed(0)} kHz")
+  }
+}
+```
+
+demo/main.stet is a longer program, which starts from decibels and saves its picture as night.bmp. Run it with `stet build demo/main.stet -o tmp/demo && tmp/demo`.
+
+| Call | What it does |
+|-|-|
+| `range.convert(decibels, edit levels)` | Turns energy into levels from 0 to 255, for a `DecibelRange`. `range.level(db)` gives the threshold. |
+| `picture.push(start, end, levels)` | Adds one or more columns, which share that time equally. Any time that was skipped is marked as missing. |
+| `picture.mark_missing(until)` | Marks time as missing without waiting for more columns. |
+| `picture.ledger` | Has the night's `displayed`, `silent` and `missing` time, with `folded()` and `elapsed()`. |
+| `picture.latest(width)`, `picture.view(left, width)` | Returns a window on the newest pixel columns, or on earlier ones. Positions run from `first()` to `end()`. |
+| `view.draw(edit rgba)`, `view.draw_ruler(edit rgba, utc_offset)` | Draws the picture, or the ruler of `ruler_height` rows that goes below it. |
+| `view.locate(x, y)` | Returns the times, frequencies and level that a pixel covers. |
+| `view.ticks(spacing)`, `picture.row_of(hz)`, `picture.column(position)`, `picture.strip(position)` | Give ticks, rows, raw levels and times, if you draw for yourself. Columns before `settled_end()` are final. |
+
+Work out each batch's times from its sample count, and not from a clock that jitters. A batch that starts a microsecond late leaves a mark, and one that starts early is refused.
+
+| Setting | Default | Meaning |
+|-|-|-|
+| `band` | | The frequencies of a column's bins. |
+| `threshold` | | A column is quiet if all its levels are below this. |
+| `height` | 256 | Rows of pixels. |
+| `history` | 8192 | How many of the newest pixel columns can be viewed. Each takes `height` + 24 bytes. |
+| `fold_after` | 200 | A silence is folded once it has more columns than this. |
+| `margin` | 8 | Quiet columns that stay at full width on each side of a folded silence. |
+| `gap_width` | 4 | Pixel columns for each gap. |
+
+## Speed
+A twelve-hour night at 384 kHz, which is 65 million columns of 236 bins, takes about a second in batches of 1,500 columns, and 5 MB of memory. Converting it from decibels adds 3 seconds. It would take 15 seconds if it were all loud, and 22 if it came a column at a time. Drawing 1920 by 256 pixels takes 0.2 ms. bench/main.stet measures the times.
+
+## What's proved
+- A column that goes straight into a fold is below the threshold in every bin, and no pixel of a folded silence ever reaches the threshold.
+- Every bin belongs to some row, and a painted pixel is exactly the strongest of its row's bins. Merging columns keeps exactly the strongest level too.
+- The ledger's displayed, silent and missing time add up to the elapsed time, to the microsecond. Skipped time is all counted as missing, and recorded time never is.
+- Wrapping, or putting in a gap, leaves every other column that the buffer holds as it was.
+- `push` refuses input exactly when it isn't whole columns, gives them under a microsecond each, or starts before the picture's end. A refusal changes nothing.
+
+## What's only tested
+- The layout: that each call gets its own column with the right times, which columns each gap merges, and that the ledger's totals match the columns and gaps. These are compared with a plain version on random recordings, and a script finds every call of a whole night.
+- That rows are spaced logarithmically, and get the bins that overlap them.
+- Clicks, ticks, drawing and the conversion from decibels.
+
+Indexes, sizes and sums that aren't proved safe are checked at run time. A caller's mistake, such as an image buffer of the wrong size, panics.

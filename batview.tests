@@ -116,3 +116,9 @@ test "a fold that wouldn't save room is refused" {
   expect Picture.new(Settings { ..tiny, fold_after: 3 }, ms(0)) fails :folds_too_soon
   expect Picture.new(Settings { ..tiny, fold_after: 4 }, ms(0)) succeeds
 }
+
+test "a refusal says what's wrong" {
+  expect "{BadInput.overlaps(ms(5))}" == "the picture already reaches 1970-01-01T00:00:00.005Z"
+  expect "{BadSettings.folds_too_soon}"
+    == "fold_after has to be at least gap_width plus two margins"
+}
