@@ -152,24 +152,27 @@ test "every pixel has the color of what a click finds there" (
 expect label_of(ms(83_107_250)) == "23:05:07.250"
 expect label_of(ms(0) - 1us) == "23:59:59.999"
 
-// Returns a ruler's rows, with # for ink and = for a gap's bar.
+// Returns # for ink, ~ for a color of silence and ? for one of missing data.
+fn mark_of(color: u32) -> Str {
+  if color == colors.ink { return "#" }
+  if color == colors.background { return " " }
+  if colors.silence.has(color) { return "~" }
+  if color == colors.missing(0, 0) or color == colors.missing(0, 4) { return "?" }
+  panic("the ruler has a color that means nothing")
+}
+
+// Returns a ruler's rows, with a mark for each pixel.
 fn ruler_sketch(view: View, utc_offset: Duration) -> List<Text> {
   var rgba = List.filled(4 * view.width * ruler_height, u8(1))
   view.draw_ruler(edit rgba, utc_offset)
-  rgba.chunks(4 * view.width).map(row => {
-    row.chunks(4)
-      .map(pixel => {
-        color = pixel.load_le32(0)
-        if color == colors.ink { "#" } else if color == colors.background { " " } else { "=" }
-      })
-      .join("")
-  })
+  rgba.chunks(4 * view.width)
+    .map(row => row.chunks(4).map(pixel => mark_of(pixel.load_le32(0))).join(""))
 }
 
 test "the ruler marks a gap, and labels the time after it in the local zone" {
   picture = played(" ".repeat(567) + "#")
   rows = ruler_sketch(picture.view(0, 77), 12h + 34m + 8s).map(row => Text(row.trim_end()))
-  expect rows[0] == "==#" and rows[3] == "==#" and rows[4] == "  #" and rows[16] == ""
+  expect rows[0] == "??#" and rows[3] == "??#" and rows[4] == "  #" and rows[16] == ""
   expect rows[9..16] == [
     "  #    #    ###         ###     #         ###   ###        #####  ###  #####",
     "  #   ##   #   #       #   #   ##        #   # #   #       #     #   #     #",
@@ -179,6 +182,51 @@ test "the ruler marks a gap, and labels the time after it in the local zone" {
     "  #    #   #       #   #   #    #    #   #   # #   #       #   # #   #   #",
     "  #   ###  #####        ###     #         ###   ###    #    ###   ###    #",
   ]
+}
+
+// Together with the test above, this draws every digit.
+test "the ruler writes a 9 as a 9" {
+  picture = played("#")
+  rows = ruler_sketch(picture.view(0, 75), 19h + 9m + 59s + 989ms).map(row => Text(row.trim_end()))
+  expect rows[9..16] == [
+    "#    #    ###         ###   ###        #####  ###         ###   ###   ###",
+    "#   ##   #   #       #   # #   #       #     #   #       #   # #   # #   #",
+    "#    #   #   #   #   #   # #   #   #   ####  #   #       #   # #   # #   #",
+    "#    #    ####       #   #  ####           #  ####        ####  ###   ####",
+    "#    #       #       #   #     #           #     #           # #   #     #",
+    "#    #   #   #   #   #   # #   #   #   #   # #   #       #   # #   # #   #",
+    "#   ###   ###         ###   ###         ###   ###    #    ###   ###   ###",
+  ]
+}
+
+test "the ruler's bar tells missing data from silence" {
+  picture = played("#..........#   #")
+  rows = ruler_sketch(picture.view(-1, 11), 0s)
+  expect rows[..4].all(row => row == "   ~~# ??  ") and rows[4] == "     #     "
+}
+
+test "the ruler's bar is under the gaps that a click finds, and its ticks are the view's" (
+  notes: List<Note>,
+  history: Small,
+  back: Small,
+  width: Small,
+) {
+  var picture = Picture.new(Settings { ..tiny, history }, ms(0))
+  play(edit picture, score_of(notes))
+  view = picture.view(picture.end() - back, width)
+  var rgba = List.filled(4 * width * ruler_height, u8(1))
+  view.draw_ruler(edit rgba)
+  ticks = view.ticks(label_spacing)
+  for y in 0..bar_height {
+    for x in 0..width {
+      color = rgba.load_le32(4 * (y * width + x))
+      match view.locate(x, 0)?.kind {
+        some(:missing) => expect color == colors.missing(view.left + x, y)
+        some(:silence) => expect mark_of(color) == "~"
+        else => expect mark_of(color) == if ticks.any(tick => tick.x == x) { "#" } else { " " }
+      }
+    }
+  }
 }
 
 test "a label that doesn't fit is left out, and its tick isn't" {
