@@ -1,0 +1,101 @@
+// Compares a window's ticks with a plain version, which knows the picture only by clicking on it.
+import batview { Picture, Settings, Spot, Tick, View }
+
+import ../helpers { ms, play, tiny }
+
+type Small = Int where 1 <= it <= 50
+type Margin = Int where 0 <= it <= 2
+type Note = call | pause | silence | long_silence | hole | long_hole
+
+table score_of(note: Note) -> Text {
+  :call         => "#######"
+  :pause        => "..."
+  :silence      => ".".repeat(12)
+  :long_silence => ".".repeat(30)
+  :hole         => " "
+  :long_hole    => " ".repeat(20)
+}
+
+// Returns what's at x, even if that's outside the window.
+fn spot_at(view: View, x: Int) -> Spot? { view.picture.view(view.left + x, 1).locate(0, 0) }
+
+// Returns each tick that a window could have, with the strongest claim to a place first. Every
+// column here lasts a millisecond.
+fn candidates(view: View, spacing: Int) -> List<Tick> {
+  step = [1, 2, 5, 10, 20].first_where(step => step >= spacing) else 50
+  var jumps = List<(Int, Tick)>(), round_times = List<Tick>()
+  for x in 0..view.width {
+    spot = spot_at(view, x) else continue
+    if spot.kind is not :sound { continue }
+
+    resumption = Tick { x, time: spot.start, is_resumption: true }
+    if spot.start == view.picture.ledger.start { jumps.push((0, resumption)) }
+    if spot_at(view, x - 1) is some(gap) and gap.kind is not :sound {
+      jumps.push(((gap.end - gap.start).ms(), resumption))
+    }
+
+    if spot.start.ms() % step == 0 {
+      round_times.push(Tick { ..resumption, is_resumption: false })
+    }
+  }
+
+  jumps.sorted_by(((length, tick)) => (-length, tick.x)).map(((_, tick)) => tick) + round_times
+}
+
+fn plain_ticks(view: View, spacing: Int) -> List<Tick> {
+  var ticks = List<Tick>()
+  for tick in candidates(view, spacing) {
+    if ticks.all(other => (other.x - tick.x).abs() >= spacing) { ticks.push(tick) }
+  }
+
+  ticks.sorted_by(tick => tick.x)
+}
+
+test "ticks agree with the plain version as the picture scrolls" (
+  notes: List<Note>,
+  history: Small,
+  margin: Margin,
+  back: Small,
+  width: Small,
+  spacing: Small,
+) {
+  var picture = Picture.new(Settings { ..tiny, history, margin: u32(margin) }, ms(0))
+  for note in notes {
+    play(edit picture, score_of(note))
+    for left in [picture.end() - back, picture.first()] {
+      view = picture.view(left, width)
+      expect view.ticks(spacing) == plain_ticks(view, spacing)
+    }
+  }
+}
+
+test "time resumes at a tick for as long as any of the gap is in the history" {
+  var picture = Picture.new(Settings { ..tiny, history: 4 }, ms(0))
+  play(edit picture, "#  ###")
+  expect picture.first() == 2
+  expect picture.latest(4).ticks(50) == [Tick { x: 1, time: ms(3), is_resumption: true }]
+
+  play(edit picture, "#")
+  expect picture.latest(4).ticks(50).is_empty()
+}
+
+test "a round time inside a column is ticked there, before 1970 too" {
+  start = ms(each(-1000, 1000)) + 300us
+  var picture = Picture.new(tiny, start)
+  picture.push(start, start + 21ms, List.filled(3 * 7, u8(200)))
+  expect picture.latest(7).ticks(3).map(tick => (tick.x, tick.time - start))
+    == [(0, 0s), (3, 9700us), (6, 19_700us)]
+}
+
+test "a column that lasts from the earliest time to the latest has a tick and a ruler" {
+  earliest = try Moment.checked_from_micros(-(1 << 59))
+  latest = try Moment.checked_from_micros(1 << 59)
+  var picture = Picture.new(tiny, earliest)
+  picture.push(earliest, latest - 1us, [200, 0, 0])
+  picture.push(latest - 1us, latest, [200, 0, 0])
+  view = picture.view(0, 80)
+  expect view.ticks(each(1, 90)) == [Tick { x: 0, time: earliest, is_resumption: true }]
+
+  var rgba = List.filled(4 * 80 * batview.ruler_height, u8(0))
+  view.draw_ruler(edit rgba, each(-14h, 14h))
+}
