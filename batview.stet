@@ -73,6 +73,13 @@ pub type Picture {
   bin_peaks: List<u8>,  // the strongest level of each bin, in the columns that are being folded
 }
   claim @settings.fold_after >= @settings.gap_width + 2 * Int(@settings.margin)
+  claim @scale.rows.size == @settings.height and @ring.height == @settings.height
+
+  // The ring holds all of the history, and will still do so if the silence at the end is folded.
+  claim @ring.first <= @first()
+  claim @ring.first <= max(@silence.position - @settings.history, 0)
+  claim @ring.capacity() == @settings.history + @settings.fold_after
+  claim 0 <= @ring.end - @silence.position <= min(@silence.size, @settings.fold_after)
 
   // Nothing loud is in a folded silence, or among the columns that may yet be folded.
   claim every position in @ring.first..@ring.end {
@@ -110,7 +117,11 @@ pub fn Picture.new(settings: Settings, start: Moment) -> Picture fails BadSettin
 }
 
 // Returns the position of the oldest pixel column that can be viewed.
-pub fn Picture.first(self) -> Int { max(@ring.end - @settings.history, 0) }
+pub fn Picture.first(self) -> Int {
+  claim result >= 0 and @end() - result == min(@settings.history, @end())
+
+  max(@ring.end - @settings.history, 0)
+}
 
 // Returns the position after the newest pixel column.
 pub fn Picture.end(self) -> Int { @ring.end }
@@ -125,6 +136,7 @@ pub fn Picture.settled_end(self) -> Int {
 // Returns the kind and time of a pixel column. All the columns of one gap have the same strip.
 pub fn Picture.strip(self, position: Int) -> Strip {
   require @first() <= position < @end()
+  claim never panics
 
   @ring.strip(position)
 }
@@ -132,6 +144,8 @@ pub fn Picture.strip(self, position: Int) -> Strip {
 // Returns a pixel column's levels from the top down, straight from the buffer.
 pub fn Picture.column(self, position: Int) -> [u8] {
   require @first() <= position < @end()
+  claim never panics
+  claim result.size == @settings.height
 
   @ring.column(position)
 }
@@ -184,9 +198,7 @@ pub fn Picture.push(edit self, start: Moment, end: Moment, levels: [u8]) fails B
     index += quiet_count
     if index == batch.size { break }
 
-    // This column is a call, so no silence can start until after it.
-    @silence = Silence { position: @ring.end + 1 }
-    @display(batch, index, index + 1)
+    @display_column(batch, index, is_call: true)
     index += 1
   }
 }
@@ -204,42 +216,50 @@ pub fn Picture.mark_missing(edit self, until: Moment) fails BadInput {
 
   // A hole that follows another only lengthens it.
   position = @ring.end - if @ends_in_hole() { @settings.gap_width } else { 0 }
-  @silence = Silence { position: position + @settings.gap_width }
+  strip = Strip { kind: :missing, start: @time_at(position), end: until }
   @canvas.fill(0)
-  @put_gap(position, @ring.end, Strip { kind: :missing, start: @time_at(position), end: until })
+  @ring.splice(position, @ring.end, strip, @canvas, @settings.gap_width)
   @ledger.advance(:missing, until)
+  @silence = Silence { position: @ring.end }
 }
 
 fn Picture.ends_in_hole(self) -> Bool {
   @ring.end > 0 and @ring.strip(@ring.end - 1).kind is :missing
 }
 
-// Replaces the pixel columns in from..to by a gap that shows the canvas.
-fn Picture.put_gap(edit self, from: Int, to: Int, strip: Strip) {
-  proved require is_below(@canvas, @settings.threshold)
-    or (strip.kind is :missing
-      and to == @ring.end
-      and @silence.position == from + @settings.gap_width)
-  proved require to == @ring.end or from >= @silence.position
+// Adds one of the batch's columns at full width. If it's a call, no silence can start until after
+// it.
+fn Picture.display_column(edit self, batch: Batch, index: Int, is_call: Bool = false) {
+  require 0 <= index < batch.size
+  proved require is_call or batch.is_quiet(index, index + 1, @settings.threshold)
+  proved require is_call or @has_room_for(1)
+  claim @ledger.end == batch.time_of(index + 1) and @ring.end == old @ring.end + 1
+  claim @ledger.missing == old @ledger.missing and @ledger.start == old @ledger.start
 
-  @ring.splice(from, to, strip, @canvas, @settings.gap_width)
+  end = batch.time_of(index + 1)
+  @scale.paint(batch.columns(index, index + 1), edit @canvas)
+  @ring.push(Strip { kind: :sound, start: @ledger.end, end }, @canvas)
+  @ledger.advance(:sound, end)
+  if is_call { @silence = Silence { position: @ring.end } }
 }
 
-// Adds the batch's columns in from..to at full width.
+// Whether the silence can take more pixel columns without overwriting any of the history.
+spec fn Picture.has_room_for(self, count: Int) -> Bool {
+  @ring.end + count <= @silence.position + min(@silence.size, @settings.fold_after)
+}
+
+// Adds the batch's quiet columns in from..to at full width.
 fn Picture.display(edit self, batch: Batch, from: Int, to: Int) {
   require 0 <= from <= to <= batch.size
-  proved require batch.is_quiet(from, to, @settings.threshold)
-    or @ring.end + to - from <= @silence.position
+  proved require batch.is_quiet(from, to, @settings.threshold) and @has_room_for(to - from)
   claim @ledger.end == if from < to { batch.time_of(to) } else { old @ledger.end }
   claim @ledger.missing == old @ledger.missing and @ledger.start == old @ledger.start
 
   for index in from..to {
     invariant @ledger.end == if from < index { batch.time_of(index) } else { old @ledger.end }
+    invariant @ring.end == old @ring.end + index - from and @silence == old @silence
 
-    end = batch.time_of(index + 1)
-    @scale.paint(batch.columns(index, index + 1), edit @canvas)
-    @ring.push(Strip { kind: :sound, start: @ledger.end, end }, @canvas)
-    @ledger.advance(:sound, end)
+    @display_column(batch, index)
   }
 }
 
@@ -273,19 +293,22 @@ fn Picture.fold(edit self, batch: Batch, from: Int, to: Int, kept: Int = 0) {
   require 0 <= from <= to <= batch.size, kept == 0 or from == to
   require @settings.threshold > 0  // Otherwise no column would be quiet.
   proved require batch.is_quiet(from, to, @settings.threshold)
+  proved require 0 <= kept <= @settings.margin and @silence.size > @settings.fold_after
+  claim @ring.end == @silence.position + @settings.margin + @settings.gap_width + kept
   claim @ledger.end == if from < to { batch.time_of(to) } else { old @ledger.end }
   claim @ledger.missing == old @ledger.missing and @ledger.start == old @ledger.start
 
   gap_from = @silence.position + @settings.margin
   gap_to = @ring.end - kept
   start = @time_at(gap_from)
+  end = if from < to { batch.time_of(to) } else { @time_at(gap_to) }
 
   @canvas.fill(0)
   if from < to {
     @bin_peaks.fill(0)
     peaks.hold(edit @bin_peaks, batch.columns(from, to))
     @scale.paint(@bin_peaks, edit @canvas)
-    @ledger.advance(:silence, batch.time_of(to))
+    @ledger.advance(:silence, end)
   }
 
   for position in gap_from..gap_to {
@@ -296,7 +319,7 @@ fn Picture.fold(edit self, batch: Batch, from: Int, to: Int, kept: Int = 0) {
     if strip.kind is :sound { @ledger.fold(strip.end - strip.start) }
   }
 
-  @put_gap(gap_from, gap_to, Strip { kind: :silence, start, end: @time_at(gap_to) })
+  @ring.splice(gap_from, gap_to, Strip { kind: :silence, start, end }, @canvas, @settings.gap_width)
 }
 
 // Returns the time at which a pixel column begins, or for the ring's end, the picture's.

@@ -12,7 +12,7 @@ pub data Strip { kind: Kind, start: Moment, end: Moment }
 // Columns are numbered by position, which counts from 0 and doesn't wrap. The ring holds those in
 // first..end, and each one's pixels are contiguous, so that adding a column is one short write.
 pub type Ring {
-  height: Count,
+  pub readonly height: Count,
   strips: List<Strip>,
   pixels: List<u8>,
   pub readonly first: Size = 0,
@@ -31,6 +31,8 @@ pub fn Ring.new(capacity: Int, height: Count) -> Ring {
     pixels: List.filled(capacity * height, u8(0)),
   }
 }
+
+pub spec fn Ring.capacity(self) -> Int { @strips.size }
 
 fn Ring.slot(self, position: Size) -> Size { position % @strips.size }
 
@@ -68,7 +70,7 @@ pub fn Ring.push(edit self, strip: Strip, pixels: [u8]) {
 // replaces.
 pub fn Ring.splice(edit self, from: Int, to: Int, strip: Strip, pixels: [u8], width: Count) {
   require @first <= from <= to <= @end, to == @end or width <= to - from
-  claim @end == old @end + width - (to - from) and @first >= old @first
+  claim @end == old @end + width - (to - from) and @first == max(old @first, @end - @capacity())
   claim every position in @first..@end {
     if position < from {
       @has_column_of(old self, position, position)
@@ -82,8 +84,7 @@ pub fn Ring.splice(edit self, from: Int, to: Int, strip: Strip, pixels: [u8], wi
   old_end = @end
   @end = from
   for done in 0..width {
-    invariant @end == from + done and @first >= old @first
-    invariant if to < old_end { @first == old @first }
+    invariant @end == from + done and @first == max(old @first, @end - @capacity())
 
     // The later columns are now past the end, but their slots are untouched.
     invariant every position in to..old_end { @has_slot_of(old self, position, position) }

@@ -37,6 +37,21 @@ fn View.strip_at(self, x: Int) -> Strip? { @picture.strip(try @position_at(x)) }
 // Translates a clicked pixel back to time and frequency. It returns none if the pixel is blank, or
 // outside the picture.
 pub fn View.locate(self, x: Int, y: Int) -> Spot? {
+  spec at = @left + x
+  claim never panics
+  claim (result is not none)
+    == (0 <= x < @width
+      and 0 <= y < @picture.settings.height
+      and @picture.first() <= at < @picture.end())
+
+  claim if result is some(spot) {
+    Strip { kind: spot.kind, start: spot.start, end: spot.end } == @picture.strip(at)
+      and identical(spot.low_hz, @picture.rows()[y].low_hz)
+      and identical(spot.high_hz, @picture.rows()[y].high_hz)
+      and (spot.level is none) == (spot.kind is :missing)
+      and (spot.level is none or spot.level == @picture.column(at)[y])
+  }
+
   position = try @position_at(x)
   row = try @picture.rows().get(y)
   strip = @picture.strip(position)
