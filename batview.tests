@@ -58,7 +58,13 @@ test "input that's refused changes nothing" {
   expect picture.push(ms(9), ms(9) + 1us, [1, 2, 3, 4, 5, 6]) fails :too_brief
   expect picture.push(ms(4), ms(10), [1, 2, 3]) fails :overlaps(_)
   expect picture.mark_missing(ms(4)) fails :overlaps(_)
-  expect picture == before
+
+  // A Picture has no ==, since its ring has a field for proofs.
+  expect (picture.settings, picture.ledger, picture.scale, picture.silence)
+    == (before.settings, before.ledger, before.scale, before.silence)
+  expect picture.canvas == before.canvas and picture.bin_peaks == before.bin_peaks
+  expect picture.ring.first == 0 and picture.end() == 1
+  expect picture.strip(0) == before.strip(0) and picture.column(0) == before.column(0)
 }
 
 test "a band that starts at 0 Hz is refused" {

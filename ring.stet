@@ -9,6 +9,9 @@ pub type Kind = sound | silence | missing
 // The kind of a pixel column, and the time that it covers, from start up to but not including end.
 pub data Strip { kind: Kind, start: Moment, end: Moment }
 
+// A pixel column, as proofs see it.
+pub spec data Drawn { strip: Strip, pixels: List<u8> }
+
 // Columns are numbered by position, which counts from 0 and doesn't wrap. The ring holds those in
 // first..end, and each one's pixels are contiguous, so that adding a column is one short write.
 pub type Ring {
@@ -17,9 +20,20 @@ pub type Ring {
   pixels: List<u8>,
   pub readonly first: Size = 0,
   pub readonly end: Size = 0,
+
+  // The column at every position, as if the ring never wrapped. This is only kept in proofs.
+  pub readonly drawn: ProofOnly<List<Drawn>> = proof_only([]),
 }
   claim @strips.size >= 1 and @pixels.size == @strips.size * @height
   claim @first <= @end <= @first + @strips.size
+  claim @drawn.size == @end
+  claim every position in @first..@end { @holds(position) }
+
+spec fn Ring.holds(self, position: Int) -> Bool {
+  slot = position % @strips.size
+  @strips[slot] == @drawn[position].strip
+    and @pixels[slot * @height..(slot + 1) * @height] == @drawn[position].pixels
+}
 
 pub fn Ring.new(capacity: Int, height: Count) -> Ring {
   require 1 <= capacity < 1 << 32
@@ -38,12 +52,14 @@ fn Ring.slot(self, position: Size) -> Size { position % @strips.size }
 
 pub fn Ring.strip(self, position: Int) -> Strip {
   require @first <= position < @end
+  claim result == @drawn[position].strip
 
   @strips[@slot(position)]
 }
 
 pub fn Ring.column(self, position: Int) -> [u8] {
   require @first <= position < @end
+  claim result == @drawn[position].pixels
 
   top = @slot(position) * @height
   @pixels[top..top + @height]
@@ -53,6 +69,7 @@ pub fn Ring.column(self, position: Int) -> [u8] {
 pub fn Ring.push(edit self, strip: Strip, pixels: [u8]) {
   require pixels.size == @height
   claim @end == old @end + 1 and @first == max(old @first, @end - @strips.size)
+  claim @drawn == old @drawn + [Drawn { strip, pixels }]
   claim @strip(@end - 1) == strip and @column(@end - 1) == pixels
 
   // Wrapping never disturbs a column that the ring still holds.
@@ -63,6 +80,7 @@ pub fn Ring.push(edit self, strip: Strip, pixels: [u8]) {
   @pixels[slot * @height..(slot + 1) * @height].copy_from(pixels)
   @end += 1
   @first = max(@first, @end - @strips.size)
+  @drawn = proof_only(@drawn + [Drawn { strip, pixels }])
 }
 
 // Replaces the columns in from..to by a gap, which is one column repeated `width` times. Any later
@@ -71,6 +89,7 @@ pub fn Ring.push(edit self, strip: Strip, pixels: [u8]) {
 pub fn Ring.splice(edit self, from: Int, to: Int, strip: Strip, pixels: [u8], width: Count) {
   require @first <= from <= to <= @end, to == @end or width <= to - from
   claim @end == old @end + width - (to - from) and @first == max(old @first, @end - @capacity())
+  claim @drawn == spliced(old @drawn, from, to, Drawn { strip, pixels }, width)
   claim every position in @first..@end {
     if position < from {
       @has_column_of(old self, position, position)
@@ -83,8 +102,10 @@ pub fn Ring.splice(edit self, from: Int, to: Int, strip: Strip, pixels: [u8], wi
 
   old_end = @end
   @end = from
+  @drawn = proof_only(@drawn[..from])
   for done in 0..width {
     invariant @end == from + done and @first == max(old @first, @end - @capacity())
+    invariant @drawn == spliced(old @drawn, from, old_end, Drawn { strip, pixels }, done)
 
     // The later columns are now past the end, but their slots are untouched.
     invariant every position in to..old_end { @has_slot_of(old self, position, position) }
@@ -94,15 +115,23 @@ pub fn Ring.splice(edit self, from: Int, to: Int, strip: Strip, pixels: [u8], wi
 
   for source in to..old_end {
     invariant every position in source..old_end { @has_slot_of(old self, position, position) }
+    invariant @drawn == spliced((old @drawn)[..source], from, to, Drawn { strip, pixels }, width)
 
     @move_to_end(source)
   }
+}
+
+pub spec fn spliced(drawn: [Drawn], from: Int, to: Int, gap: Drawn, width: Int) -> [Drawn] {
+  require 0 <= from <= to <= drawn.size, width >= 0
+
+  drawn[..from] + range_list(0, width).map(_ => gap) + drawn[to..]
 }
 
 // Adds a column that was cut off the end, and is still in its slot.
 fn Ring.move_to_end(edit self, position: Size) {
   require @end <= position < @first + @strips.size
   claim @end == old @end + 1 and @has_slot_of(old self, old @end, position)
+  claim @drawn.size == @end and @drawn[..old @end] == old @drawn
   claim every other in @first..@first + @strips.size {
     other == old @end or @has_slot_of(old self, other, other)
   }
@@ -111,6 +140,11 @@ fn Ring.move_to_end(edit self, position: Size) {
   target = @slot(@end)
   @strips[target] = @strips[source]
   @pixels.copy_items(source * @height, target * @height, @height)
+  @drawn = proof_only(
+    @drawn + [
+      Drawn { strip: @strips[target], pixels: @pixels[target * @height..(target + 1) * @height] },
+    ]
+  )
   @end += 1
 }
 
