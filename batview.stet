@@ -8,6 +8,7 @@ import ./ledger
 import ./peaks
 import ./ring { Ring }
 import ./scale { Scale }
+import ./timeline
 import ./view
 
 pub type Band = scale.Band
@@ -81,12 +82,37 @@ pub type Picture {
   claim @ring.capacity() == @settings.history + @settings.fold_after
   claim 0 <= @ring.end - @silence.position <= min(@silence.size, @settings.fold_after)
 
+  // The pixel columns run from the ledger's start to its end without a break.
+  claim timeline.is_seamless(@ring.drawn, @ledger.start, @ledger.end)
+
+  // A picture ends in a call, a hole or a silence, which is at full width except for any one gap.
+  claim if @ring.end > 0 and @ring.drawn[@ring.end - 1].strip.kind is :missing {
+    timeline.is_gap(@ring.drawn, @ring.end - @settings.gap_width, @settings.gap_width, :missing)
+  }
+  claim @silence.position == 0 or @ring.drawn[@silence.position - 1].strip.kind is not :silence
+  claim if @is_folded() {
+    timeline.is_gap(@ring.drawn, @gap_from(), @settings.gap_width, :silence)
+  } else {
+    @ring.end == @silence.position + @silence.size
+  }
+  claim every position in @silence.position..@ring.end {
+    @ring.drawn[position].strip.kind is :sound
+      or (@is_folded() and @gap_from() <= position < @gap_from() + @settings.gap_width)
+  }
+
   // Nothing loud is in a folded silence, or among the columns that may yet be folded.
   claim every position in @ring.first..@ring.end {
     if @ring.strip(position).kind is :silence or position >= @silence.position {
       is_below(@ring.column(position), @settings.threshold)
     }
   }
+
+// Returns where the gap of the silence at the end is, or would be.
+spec fn Picture.gap_from(self) -> Int { @silence.position + @settings.margin }
+
+spec fn Picture.is_folded(self) -> Bool {
+  @gap_from() < @ring.drawn.size and @ring.drawn[@gap_from()].strip.kind is :silence
+}
 
 spec fn is_below(levels: [u8], threshold: u8) -> Bool {
   every level in levels { level < threshold }
@@ -190,6 +216,7 @@ pub fn Picture.push(edit self, start: Moment, end: Moment, levels: [u8]) fails B
   batch = Batch { start, end, levels, bin_count, size }
   var index = 0
   while index < batch.size {
+    invariant @ledger.end == batch.time_of(index)
     decreases batch.size - index
 
     quiet_count =
@@ -231,6 +258,7 @@ fn Picture.ends_in_hole(self) -> Bool {
 // it.
 fn Picture.display_column(edit self, batch: Batch, index: Int, is_call: Bool = false) {
   require 0 <= index < batch.size
+  proved require @ledger.end == batch.time_of(index)
   proved require is_call or batch.is_quiet(index, index + 1, @settings.threshold)
   proved require is_call or @has_room_for(1)
   claim @ledger.end == batch.time_of(index + 1) and @ring.end == old @ring.end + 1
@@ -240,24 +268,27 @@ fn Picture.display_column(edit self, batch: Batch, index: Int, is_call: Bool = f
   @scale.paint(batch.columns(index, index + 1), edit @canvas)
   @ring.push(Strip { kind: :sound, start: @ledger.end, end }, @canvas)
   @ledger.advance(:sound, end)
-  if is_call { @silence = Silence { position: @ring.end } }
+  if is_call { @silence = Silence { position: @ring.end } } else { @silence.size += 1 }
 }
 
 // Whether the silence can take more pixel columns without overwriting any of the history.
 spec fn Picture.has_room_for(self, count: Int) -> Bool {
-  @ring.end + count <= @silence.position + min(@silence.size, @settings.fold_after)
+  @ring.end + count <= @silence.position + @settings.fold_after
 }
 
 // Adds the batch's quiet columns in from..to at full width.
 fn Picture.display(edit self, batch: Batch, from: Int, to: Int) {
   require 0 <= from <= to <= batch.size
   proved require batch.is_quiet(from, to, @settings.threshold) and @has_room_for(to - from)
-  claim @ledger.end == if from < to { batch.time_of(to) } else { old @ledger.end }
+  proved require @ledger.end == batch.time_of(from)
+  claim @ledger.end == batch.time_of(to)
   claim @ledger.missing == old @ledger.missing and @ledger.start == old @ledger.start
 
   for index in from..to {
-    invariant @ledger.end == if from < index { batch.time_of(index) } else { old @ledger.end }
-    invariant @ring.end == old @ring.end + index - from and @silence == old @silence
+    invariant @ledger.end == batch.time_of(index)
+    invariant @ring.end == old @ring.end + index - from
+      and @silence.position == old @silence.position
+    invariant @silence.size == old @silence.size + index - from
 
     @display_column(batch, index)
   }
@@ -268,19 +299,18 @@ fn Picture.display(edit self, batch: Batch, from: Int, to: Int) {
 fn Picture.add_quiet(edit self, batch: Batch, from: Int, to: Int) {
   require 0 <= from < to <= batch.size
   proved require batch.is_quiet(from, to, @settings.threshold)
+  proved require @ledger.end == batch.time_of(from)
   claim @ledger.end == batch.time_of(to)
   claim @ledger.missing == old @ledger.missing and @ledger.start == old @ledger.start
 
-  size_before = @silence.size
-  @silence.size += to - from
-  if @silence.size <= @settings.fold_after {
+  if @silence.size + (to - from) <= @settings.fold_after {
     @display(batch, from, to)
     return
   }
 
   // Either margin may be partly in the ring already.
   margin = Int(@settings.margin)
-  fold_from = from + max(margin - size_before, 0)
+  fold_from = from + max(margin - @silence.size, 0)
   fold_to = max(to - margin, fold_from)
   @display(batch, from, fold_from)
   @fold(batch, fold_from, fold_to, kept: margin - (to - fold_to))
@@ -293,15 +323,18 @@ fn Picture.fold(edit self, batch: Batch, from: Int, to: Int, kept: Int = 0) {
   require 0 <= from <= to <= batch.size, kept == 0 or from == to
   require @settings.threshold > 0  // Otherwise no column would be quiet.
   proved require batch.is_quiet(from, to, @settings.threshold)
-  proved require 0 <= kept <= @settings.margin and @silence.size > @settings.fold_after
+  proved require 0 <= kept <= @settings.margin
+  proved require @silence.size + (to - from) - @settings.margin - kept > @settings.gap_width
+  proved require @ledger.end == batch.time_of(from)
   claim @ring.end == @silence.position + @settings.margin + @settings.gap_width + kept
-  claim @ledger.end == if from < to { batch.time_of(to) } else { old @ledger.end }
+  claim @ledger.end == batch.time_of(to)
   claim @ledger.missing == old @ledger.missing and @ledger.start == old @ledger.start
 
   gap_from = @silence.position + @settings.margin
   gap_to = @ring.end - kept
   start = @time_at(gap_from)
   end = if from < to { batch.time_of(to) } else { @time_at(gap_to) }
+  proof timeline.splits_at(@ring.drawn, @ledger.start, @ledger.end, gap_from)
 
   @canvas.fill(0)
   if from < to {
@@ -320,6 +353,7 @@ fn Picture.fold(edit self, batch: Batch, from: Int, to: Int, kept: Int = 0) {
   }
 
   @ring.splice(gap_from, gap_to, Strip { kind: :silence, start, end }, @canvas, @settings.gap_width)
+  @silence.size += to - from
 }
 
 // Returns the time at which a pixel column begins, or for the ring's end, the picture's.
@@ -329,7 +363,7 @@ fn Picture.time_at(self, position: Int) -> Moment {
 
 // The columns of one call of push.
 data Batch { start: Moment, end: Moment, levels: [u8], bin_count: Count, size: Size }
-  where size >= 1 and start <= end
+  where 1 <= size <= (end - start).micros()
 
 fn Batch.columns(self, from: Int, to: Int) -> [u8] { @levels[from * @bin_count..to * @bin_count] }
 
