@@ -6,7 +6,7 @@ pub module
 import ./decibels
 import ./ledger
 import ./peaks
-import ./ring { Ring }
+import ./ring { Drawn, Ring }
 import ./scale { Scale }
 import ./timeline
 import ./view
@@ -84,6 +84,9 @@ pub type Picture {
 
   // The pixel columns run from the ledger's start to its end without a break.
   claim timeline.is_seamless(@ring.drawn, @ledger.start, @ledger.end)
+
+  // The ledger's totals are those of the pixel columns, including any that have scrolled away.
+  claim timeline.adds_up(@ring.drawn, @ledger, @settings.gap_width)
 
   // A picture ends in a call, a hole or a silence, which is at full width except for any one gap.
   claim if @ring.end > 0 and @ring.drawn[@ring.end - 1].strip.kind is :missing {
@@ -248,6 +251,14 @@ pub fn Picture.mark_missing(edit self, until: Moment) fails BadInput {
   @ring.splice(position, @ring.end, strip, @canvas, @settings.gap_width)
   @ledger.advance(:missing, until)
   @silence = Silence { position: @ring.end }
+  proof timeline.add_hole(
+    old @ring.drawn,
+    old @ledger,
+    @ledger,
+    Drawn { strip, pixels: @canvas },
+    position,
+    @settings.gap_width,
+  )
 }
 
 fn Picture.ends_in_hole(self) -> Bool {
@@ -266,9 +277,17 @@ fn Picture.display_column(edit self, batch: Batch, index: Int, is_call: Bool = f
 
   end = batch.time_of(index + 1)
   @scale.paint(batch.columns(index, index + 1), edit @canvas)
-  @ring.push(Strip { kind: :sound, start: @ledger.end, end }, @canvas)
+  strip = Strip { kind: :sound, start: @ledger.end, end }
+  @ring.push(strip, @canvas)
   @ledger.advance(:sound, end)
   if is_call { @silence = Silence { position: @ring.end } } else { @silence.size += 1 }
+  proof timeline.add_column(
+    old @ring.drawn,
+    old @ledger,
+    @ledger,
+    Drawn { strip, pixels: @canvas },
+    @settings.gap_width,
+  )
 }
 
 // Whether the silence can take more pixel columns without overwriting any of the history.
@@ -334,7 +353,6 @@ fn Picture.fold(edit self, batch: Batch, from: Int, to: Int, kept: Int = 0) {
   gap_to = @ring.end - kept
   start = @time_at(gap_from)
   end = if from < to { batch.time_of(to) } else { @time_at(gap_to) }
-  proof timeline.splits_at(@ring.drawn, @ledger.start, @ledger.end, gap_from)
 
   @canvas.fill(0)
   if from < to {
@@ -346,14 +364,27 @@ fn Picture.fold(edit self, batch: Batch, from: Int, to: Int, kept: Int = 0) {
 
   for position in gap_from..gap_to {
     invariant is_below(@canvas, @settings.threshold)
+    invariant @ledger.displayed.micros()
+      == (old @ledger).displayed.micros() - timeline.total(@ring.drawn[gap_from..position], :sound)
 
     peaks.hold(edit @canvas, @ring.column(position))
     strip = @ring.strip(position)
+    proof timeline.totals_with_next(@ring.drawn, gap_from, position)
     if strip.kind is :sound { @ledger.fold(strip.end - strip.start) }
   }
 
-  @ring.splice(gap_from, gap_to, Strip { kind: :silence, start, end }, @canvas, @settings.gap_width)
+  gap = Strip { kind: :silence, start, end }
+  @ring.splice(gap_from, gap_to, gap, @canvas, @settings.gap_width)
   @silence.size += to - from
+  proof timeline.add_fold(
+    old @ring.drawn,
+    old @ledger,
+    @ledger,
+    Drawn { strip: gap, pixels: @canvas },
+    gap_from,
+    gap_to,
+    @settings.gap_width,
+  )
 }
 
 // Returns the time at which a pixel column begins, or for the ring's end, the picture's.

@@ -1,10 +1,15 @@
 // Terms for claims about how pixel columns share out the time. None of this is built.
 
-import ./ring { Drawn, Kind, spliced }
+part proofs/timeline
+
+import ./ledger { Ledger }
+import ./ring { Drawn, Kind, Strip, spliced }
 
 // Whether the columns run from start to end, with no time skipped or shown twice. Each begins where
 // the one before it ends, except that the columns of one gap are all alike.
 pub spec fn is_seamless(drawn: [Drawn], start: Moment, end: Moment) -> Bool {
+  opaque
+
   time_at(drawn, 0, end) == start
     and (every column in drawn { column.strip.start < column.strip.end })
     and every position, column in drawn {
@@ -23,6 +28,22 @@ pub spec fn continues_gap(drawn: [Drawn], position: Int) -> Bool {
     and drawn[position] == drawn[position - 1]
 }
 
+// Whether each of the ledger's totals is the time that the columns of its kind cover.
+pub spec fn adds_up(drawn: [Drawn], ledger: Ledger, gap_width: Int) -> Bool {
+  opaque
+
+  total(drawn, :sound) == ledger.displayed.micros()
+    and total(drawn, :silence) == gap_width * ledger.silent.micros()
+    and total(drawn, :missing) == gap_width * ledger.missing.micros()
+}
+
+// Returns the microseconds that the columns of one kind cover. A gap counts once for each column.
+pub spec fn total(drawn: [Drawn], kind: Kind) -> Int { drawn.sum(column => share(column, kind)) }
+
+spec fn share(column: Drawn, kind: Kind) -> Int {
+  if column.strip.kind == kind { (column.strip.end - column.strip.start).micros() } else { 0 }
+}
+
 // Whether the columns in from..from + width are one gap, and all of it.
 pub spec fn is_gap(drawn: [Drawn], from: Int, width: Int, kind: Kind) -> Bool {
   0 <= from < from + width <= drawn.size
@@ -30,43 +51,4 @@ pub spec fn is_gap(drawn: [Drawn], from: Int, width: Int, kind: Kind) -> Bool {
     and not continues_gap(drawn, from)
     and not continues_gap(drawn, from + width)
     and every position in from..from + width { drawn[position] == drawn[from] }
-}
-
-// Wherever one column or gap meets the next, all that's on the left is earlier than all that's on
-// the right.
-pub proof fn splits_at(drawn: [Drawn], start: Moment, end: Moment, at: Int) {
-  require is_seamless(drawn, start, end), 0 <= at <= drawn.size, not continues_gap(drawn, at)
-  claim every position in 0..at { drawn[position].strip.end <= time_at(drawn, at, end) }
-  claim every position in at..=drawn.size {
-    time_at(drawn, at, end) <= time_at(drawn, position, end)
-  }
-
-  prove every position in 0..at { drawn[position].strip.end <= time_at(drawn, at, end) } by {
-    ends_by(drawn, start, end, position, at)
-  }
-
-  prove every position in at..=drawn.size {
-    time_at(drawn, at, end) <= time_at(drawn, position, end)
-  } by {
-    never_goes_back(drawn, start, end, at, position)
-  }
-}
-
-proof fn never_goes_back(drawn: [Drawn], start: Moment, end: Moment, from: Int, to: Int) {
-  require is_seamless(drawn, start, end), 0 <= from <= to <= drawn.size
-  decreases to - from
-  claim time_at(drawn, from, end) <= time_at(drawn, to, end)
-
-  if from < to { never_goes_back(drawn, start, end, from + 1, to) }
-}
-
-proof fn ends_by(drawn: [Drawn], start: Moment, end: Moment, position: Int, at: Int) {
-  require is_seamless(drawn, start, end),
-    0 <= position < at <= drawn.size,
-    not continues_gap(drawn, at)
-  decreases at - position
-  claim drawn[position].strip.end <= time_at(drawn, at, end)
-
-  never_goes_back(drawn, start, end, position + 1, at)
-  if position + 1 < at { ends_by(drawn, start, end, position + 1, at) }
 }
