@@ -3,9 +3,11 @@
 
 pub module
 
+import ./batch { Batch }
 import ./decibels
 import ./ledger
 import ./peaks
+import ./recording { Entry, Scene, is_below }
 import ./ring { Drawn, Ring }
 import ./scale { Scale }
 import ./timeline
@@ -72,15 +74,23 @@ pub type Picture {
   silence: Silence,
   canvas: List<u8>,     // the pixel column that's being painted
   bin_peaks: List<u8>,  // the strongest level of each bin, in the columns that are being folded
+
+  // Every column and hole that the picture has been given. This is only kept in proofs.
+  recorded: ProofOnly<List<Entry>> = proof_only([]),
 }
   claim @settings.fold_after >= @settings.gap_width + 2 * Int(@settings.margin)
   claim @scale.rows.size == @settings.height and @ring.height == @settings.height
+  claim @scale.bin_count == @settings.band.bin_count and @bin_peaks.size == @scale.bin_count
+  claim @canvas.size == @settings.height
 
   // The ring holds all of the history, and will still do so if the silence at the end is folded.
   claim @ring.first <= @first()
   claim @ring.first <= max(@silence.position - @settings.history, 0)
   claim @ring.capacity() == @settings.history + @settings.fold_after
   claim 0 <= @ring.end - @silence.position <= min(@silence.size, @settings.fold_after)
+
+  // Each pixel column shows all that was recorded in its time, and nothing else.
+  claim @scene().is_faithful()
 
   // The pixel columns run from the ledger's start to its end without a break.
   claim timeline.is_seamless(@ring.drawn, @ledger.start, @ledger.end)
@@ -117,8 +127,15 @@ spec fn Picture.is_folded(self) -> Bool {
   @gap_from() < @ring.drawn.size and @ring.drawn[@gap_from()].strip.kind is :silence
 }
 
-spec fn is_below(levels: [u8], threshold: u8) -> Bool {
-  every level in levels { level < threshold }
+spec fn Picture.scene(self) -> Scene {
+  Scene {
+    start: @ledger.start,
+    end: @ledger.end,
+    drawn: @ring.drawn,
+    entries: @recorded,
+    rows: @scale.rows,
+    threshold: @settings.threshold,
+  }
 }
 
 // The run of quiet columns that the picture ends in, which may be empty.
@@ -166,6 +183,7 @@ pub fn Picture.settled_end(self) -> Int {
 pub fn Picture.strip(self, position: Int) -> Strip {
   require @first() <= position < @end()
   claim never panics
+  claim result == @ring.drawn[position].strip
 
   @ring.strip(position)
 }
@@ -174,7 +192,7 @@ pub fn Picture.strip(self, position: Int) -> Strip {
 pub fn Picture.column(self, position: Int) -> [u8] {
   require @first() <= position < @end()
   claim never panics
-  claim result.size == @settings.height
+  claim result == @ring.drawn[position].pixels and result.size == @settings.height
 
   @ring.column(position)
 }
@@ -204,6 +222,13 @@ pub fn Picture.push(edit self, start: Moment, end: Moment, levels: [u8]) fails B
 
   claim if fails { identical(self, old self) }
 
+  claim if succeeds {
+    @recorded
+      == old @recorded
+        + recording.hole(old @ledger.end, start)
+        + recording.columns(start, end, levels, @settings.band.bin_count)
+  }
+
   // The hole before the columns is all counted as missing, and none of their own time is.
   claim if succeeds { @ledger.end == end and @ledger.start == old @ledger.start }
   claim if succeeds {
@@ -217,9 +242,11 @@ pub fn Picture.push(edit self, start: Moment, end: Moment, levels: [u8]) fails B
   @mark_missing(start)
 
   batch = Batch { start, end, levels, bin_count, size }
+  spec recorded = @recorded
   var index = 0
   while index < batch.size {
     invariant @ledger.end == batch.time_of(index)
+    invariant @recorded == recorded + batch.entries()[..index]
     decreases batch.size - index
 
     quiet_count =
@@ -238,6 +265,10 @@ pub fn Picture.push(edit self, start: Moment, end: Moment, levels: [u8]) fails B
 pub fn Picture.mark_missing(edit self, until: Moment) fails BadInput {
   claim fails == (until < old @ledger.end)
   claim if fails { identical(self, old self) }
+  claim if succeeds {
+    @recorded == old @recorded + recording.hole(old @ledger.end, until)
+  }
+
   claim if succeeds { @ledger.end == until and @ledger.start == old @ledger.start }
   claim @ledger.displayed == old @ledger.displayed and @ledger.silent == old @ledger.silent
 
@@ -251,6 +282,13 @@ pub fn Picture.mark_missing(edit self, until: Moment) fails BadInput {
   @ring.splice(position, @ring.end, strip, @canvas, @settings.gap_width)
   @ledger.advance(:missing, until)
   @silence = Silence { position: @ring.end }
+  @recorded = proof_only(@recorded + recording.hole(old @ledger.end, until))
+  proof recording.add_hole(
+    (old self).scene(),
+    Drawn { strip, pixels: @canvas },
+    position,
+    @settings.gap_width,
+  )
   proof timeline.add_hole(
     old @ring.drawn,
     old @ledger,
@@ -269,10 +307,11 @@ fn Picture.ends_in_hole(self) -> Bool {
 // it.
 fn Picture.display_column(edit self, batch: Batch, index: Int, is_call: Bool = false) {
   require 0 <= index < batch.size
-  proved require @ledger.end == batch.time_of(index)
+  proved require @is_up_to(batch, index)
   proved require is_call or batch.is_quiet(index, index + 1, @settings.threshold)
   proved require is_call or @has_room_for(1)
   claim @ledger.end == batch.time_of(index + 1) and @ring.end == old @ring.end + 1
+  claim @recorded == old @recorded + [batch.entries()[index]]
   claim @ledger.missing == old @ledger.missing and @ledger.start == old @ledger.start
 
   end = batch.time_of(index + 1)
@@ -281,6 +320,14 @@ fn Picture.display_column(edit self, batch: Batch, index: Int, is_call: Bool = f
   @ring.push(strip, @canvas)
   @ledger.advance(:sound, end)
   if is_call { @silence = Silence { position: @ring.end } } else { @silence.size += 1 }
+  @recorded = proof_only(@recorded + [batch.entries()[index]])
+  proof batch.entry_at(index)
+  proof recording.paints(@canvas, batch.columns(index, index + 1), @scale.rows)
+  proof recording.add_column(
+    (old self).scene(),
+    Drawn { strip, pixels: @canvas },
+    batch.entries()[index],
+  )
   proof timeline.add_column(
     old @ring.drawn,
     old @ledger,
@@ -288,6 +335,13 @@ fn Picture.display_column(edit self, batch: Batch, index: Int, is_call: Bool = f
     Drawn { strip, pixels: @canvas },
     @settings.gap_width,
   )
+}
+
+// Whether the batch is for this picture, and its column at index is the next to be added.
+spec fn Picture.is_up_to(self, batch: Batch, index: Int) -> Bool {
+  batch.bin_count == @scale.bin_count
+    and 0 <= index <= batch.size
+    and @ledger.end == batch.time_of(index)
 }
 
 // Whether the silence can take more pixel columns without overwriting any of the history.
@@ -299,14 +353,17 @@ spec fn Picture.has_room_for(self, count: Int) -> Bool {
 fn Picture.display(edit self, batch: Batch, from: Int, to: Int) {
   require 0 <= from <= to <= batch.size
   proved require batch.is_quiet(from, to, @settings.threshold) and @has_room_for(to - from)
-  proved require @ledger.end == batch.time_of(from)
+  proved require @is_up_to(batch, from)
+  claim @silence == Silence { ..old @silence, size: old @silence.size + to - from }
   claim @ledger.end == batch.time_of(to)
+  claim @recorded == old @recorded + batch.entries()[from..to]
   claim @ledger.missing == old @ledger.missing and @ledger.start == old @ledger.start
 
   for index in from..to {
     invariant @ledger.end == batch.time_of(index)
     invariant @ring.end == old @ring.end + index - from
       and @silence.position == old @silence.position
+    invariant @recorded == old @recorded + batch.entries()[from..index]
     invariant @silence.size == old @silence.size + index - from
 
     @display_column(batch, index)
@@ -318,8 +375,9 @@ fn Picture.display(edit self, batch: Batch, from: Int, to: Int) {
 fn Picture.add_quiet(edit self, batch: Batch, from: Int, to: Int) {
   require 0 <= from < to <= batch.size
   proved require batch.is_quiet(from, to, @settings.threshold)
-  proved require @ledger.end == batch.time_of(from)
+  proved require @is_up_to(batch, from)
   claim @ledger.end == batch.time_of(to)
+  claim @recorded == old @recorded + batch.entries()[from..to]
   claim @ledger.missing == old @ledger.missing and @ledger.start == old @ledger.start
 
   if @silence.size + (to - from) <= @settings.fold_after {
@@ -333,6 +391,8 @@ fn Picture.add_quiet(edit self, batch: Batch, from: Int, to: Int) {
   fold_to = max(to - margin, fold_from)
   @display(batch, from, fold_from)
   @fold(batch, fold_from, fold_to, kept: margin - (to - fold_to))
+
+  prove @recorded == old @recorded + batch.entries()[from..fold_to]
   @display(batch, fold_to, to)
 }
 
@@ -340,13 +400,14 @@ fn Picture.add_quiet(edit self, batch: Batch, from: Int, to: Int) {
 // If none are kept, the gap may also take in the batch's columns in from..to.
 fn Picture.fold(edit self, batch: Batch, from: Int, to: Int, kept: Int = 0) {
   require 0 <= from <= to <= batch.size, kept == 0 or from == to
-  require @settings.threshold > 0  // Otherwise no column would be quiet.
   proved require batch.is_quiet(from, to, @settings.threshold)
   proved require 0 <= kept <= @settings.margin
   proved require @silence.size + (to - from) - @settings.margin - kept > @settings.gap_width
-  proved require @ledger.end == batch.time_of(from)
+  proved require @is_up_to(batch, from)
   claim @ring.end == @silence.position + @settings.margin + @settings.gap_width + kept
+  claim identical(@settings, old @settings) and @scale.bin_count == old @scale.bin_count
   claim @ledger.end == batch.time_of(to)
+  claim @recorded == old @recorded + batch.entries()[from..to]
   claim @ledger.missing == old @ledger.missing and @ledger.start == old @ledger.start
 
   gap_from = @silence.position + @settings.margin
@@ -354,20 +415,21 @@ fn Picture.fold(edit self, batch: Batch, from: Int, to: Int, kept: Int = 0) {
   start = @time_at(gap_from)
   end = if from < to { batch.time_of(to) } else { @time_at(gap_to) }
 
-  @canvas.fill(0)
-  if from < to {
-    @bin_peaks.fill(0)
-    peaks.hold(edit @bin_peaks, batch.columns(from, to))
-    @scale.paint(@bin_peaks, edit @canvas)
-    @ledger.advance(:silence, end)
-  }
+  @paint_peaks(batch, from, to)
+  if from < to { @ledger.advance(:silence, end) }
+  proof batch.is_in_order(from, to)
 
+  spec base = @canvas
+  spec later = batch.entries()[from..to]
   for position in gap_from..gap_to {
     invariant is_below(@canvas, @settings.threshold)
+    invariant recording.is_merged(@canvas, base, @ring.drawn, gap_from, position)
     invariant @ledger.displayed.micros()
       == (old @ledger).displayed.micros() - timeline.total(@ring.drawn[gap_from..position], :sound)
 
+    spec before = @canvas
     peaks.hold(edit @canvas, @ring.column(position))
+    proof recording.merge_next(before, @canvas, base, @ring.drawn, gap_from, position)
     strip = @ring.strip(position)
     proof timeline.totals_with_next(@ring.drawn, gap_from, position)
     if strip.kind is :sound { @ledger.fold(strip.end - strip.start) }
@@ -376,6 +438,16 @@ fn Picture.fold(edit self, batch: Batch, from: Int, to: Int, kept: Int = 0) {
   gap = Strip { kind: :silence, start, end }
   @ring.splice(gap_from, gap_to, gap, @canvas, @settings.gap_width)
   @silence.size += to - from
+  @recorded = proof_only(@recorded + later)
+  proof recording.add_fold(
+    (old self).scene(),
+    Drawn { strip: gap, pixels: @canvas },
+    gap_from,
+    gap_to,
+    @settings.gap_width,
+    later,
+    base,
+  )
   proof timeline.add_fold(
     old @ring.drawn,
     old @ledger,
@@ -387,26 +459,30 @@ fn Picture.fold(edit self, batch: Batch, from: Int, to: Int, kept: Int = 0) {
   )
 }
 
+// Paints the canvas with the strongest levels of the batch's columns in from..to, or if there are
+// none, clears it.
+fn Picture.paint_peaks(edit self, batch: Batch, from: Int, to: Int) {
+  require 0 <= from <= to <= batch.size
+  require @settings.threshold > 0  // Otherwise no column would be quiet.
+  proved require batch.is_quiet(from, to, @settings.threshold) and @is_up_to(batch, from)
+  spec later = batch.entries()[from..to]
+  claim recording.is_summary(@canvas, later, @scale.rows, @settings.threshold)
+  claim recording.is_within(later, batch.time_of(from), batch.time_of(to))
+  claim is_below(@canvas, @settings.threshold) and identical(@scale.rows, old @scale.rows)
+
+  if from == to {
+    @canvas.fill(0)
+    return
+  }
+
+  @bin_peaks.fill(0)
+  peaks.hold(edit @bin_peaks, batch.columns(from, to))
+  @scale.paint(@bin_peaks, edit @canvas)
+  proof recording.paints(@canvas, @bin_peaks, @scale.rows)
+  proof batch.summarize(from, to, @bin_peaks, @canvas, @scale.rows, @settings.threshold)
+}
+
 // Returns the time at which a pixel column begins, or for the ring's end, the picture's.
 fn Picture.time_at(self, position: Int) -> Moment {
   if position == @ring.end { @ledger.end } else { @ring.strip(position).start }
-}
-
-// The columns of one call of push.
-data Batch { start: Moment, end: Moment, levels: [u8], bin_count: Count, size: Size }
-  where 1 <= size <= (end - start).micros()
-
-fn Batch.columns(self, from: Int, to: Int) -> [u8] { @levels[from * @bin_count..to * @bin_count] }
-
-spec fn Batch.is_quiet(self, from: Int, to: Int, threshold: u8) -> Bool {
-  every i, level in @levels {
-    if from * @bin_count <= i < to * @bin_count { level < threshold }
-  }
-}
-
-// Returns when a column begins. Each time is rounded down by itself, so errors don't add up.
-fn Batch.time_of(self, index: Int) -> Moment {
-  require 0 <= index <= @size
-
-  @start + ((@end - @start).micros().mul_div(index, @size, :floor) else never) * 1us
 }

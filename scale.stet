@@ -54,7 +54,7 @@ type Tier = Int where 0 <= it <= 31
 // Where in `runs` to find the run that starts a row, and the one that ends it.
 data Probe { low: Size, high: Size }
 
-spec fn covers_every_bin(rows: [Row], from: Int, to: Int) -> Bool {
+pub spec fn covers_every_bin(rows: [Row], from: Int, to: Int) -> Bool {
   every bin in from..to {
     any row in rows { row.first_bin <= bin <= row.last_bin }
   }

@@ -218,3 +218,28 @@ pub proof fn totals_with_next(drawn: [Drawn], from: Int, to: Int) {
     total(drawn[from..to + 1], kind) == total(drawn[from..to], kind) + share(drawn[to], kind)
   }
 }
+
+// Returns a column in from..to that covers a time.
+pub spec fn position_of(
+  drawn: [Drawn],
+  start: Moment,
+  end: Moment,
+  from: Int,
+  to: Int,
+  time: Moment,
+) -> Int {
+  opaque
+
+  require is_seamless(drawn, start, end), 0 <= from <= to <= drawn.size
+  require time_at(drawn, from, end) <= time < time_at(drawn, to, end)
+  decreases to - from
+  claim from <= result < to and drawn[result].strip.start <= time < drawn[result].strip.end
+
+  proof meets_next(drawn, start, end, from)
+
+  if time < time_at(drawn, from + 1, end) {
+    from
+  } else {
+    position_of(drawn, start, end, from + 1, to, time)
+  }
+}

@@ -1,0 +1,292 @@
+// Why adding a column, a hole or a fold keeps a picture faithful to its recording.
+
+part of recording
+
+spec fn Scene.is_valid(self) -> Bool { is_seamless(@drawn, @start, @end) and @is_faithful() }
+
+pub proof fn add_column(scene: Scene, column: Drawn, entry: Entry) {
+  require scene.is_valid(), scene.end == entry.start < entry.end
+  require column.strip == Strip { kind: :sound, start: entry.start, end: entry.end }
+  require is_painted(column.pixels, entry.levels, scene.rows)
+
+  spec longer = scene.with_later([entry], entry.end)
+  spec after = Scene { ..longer, drawn: scene.drawn + [column] }
+  claim after.is_faithful()
+
+  add_later(scene, [entry], entry.end)
+  prove longer.entries[scene.entries.size] == entry
+  prove is_true_to(column, longer.entries, scene.rows, scene.threshold) by {
+    unfold scene.is_faithful()
+    unfold is_true_to(column, longer.entries, scene.rows, scene.threshold)
+  }
+
+  unfold longer.is_faithful()
+  unfold after.is_faithful()
+}
+
+pub proof fn add_hole(scene: Scene, gap: Drawn, from: Int, width: Int) {
+  spec drawn = scene.drawn
+
+  require scene.is_valid(), width >= 1, gap.pixels.size == scene.rows.size
+  require from == drawn.size
+    or (from == drawn.size - width and is_gap(drawn, from, width, :missing))
+  require gap.strip.kind is :missing,
+    gap.strip.start == time_at(drawn, from, scene.end),
+    gap.strip.end > scene.end
+
+  spec longer = scene.with_later(hole(scene.end, gap.strip.end), gap.strip.end)
+  claim Scene { ..longer, drawn: spliced(drawn, from, drawn.size, gap, width) }.is_faithful()
+
+  add_later(scene, hole(scene.end, gap.strip.end), gap.strip.end)
+  prove is_within(scene.entries, scene.start, scene.end) by { unfold scene.is_faithful() }
+  if from < drawn.size {
+    timeline.meets_next(drawn, scene.start, scene.end, drawn.size - 1)
+    prove drawn[from].strip.end == scene.end
+    prove every entry in scene.entries {
+      if entry.overlaps(gap.strip) { shows(gap, entry, scene.rows, scene.threshold) }
+    } by {
+      shown_at(scene, from, entry)
+    }
+  }
+
+  unfold is_true_to(gap, longer.entries, scene.rows, scene.threshold)
+  stays_faithful(longer, gap, from, drawn.size, width)
+}
+
+// The gap merges the columns in from..to with any later entries, whose peaks are in `base`.
+pub proof fn add_fold(
+  scene: Scene,
+  gap: Drawn,
+  from: Int,
+  to: Int,
+  width: Int,
+  later: [Entry],
+  base: [u8],
+) {
+  spec drawn = scene.drawn
+  spec rows = scene.rows
+  spec threshold = scene.threshold
+
+  require scene.is_valid(), width >= 1
+  require can_replace(drawn, scene.end, from, to, gap.strip), gap.strip.kind is :silence
+  require every position in from..to {
+    drawn[position].strip.kind is not :missing and is_below(drawn[position].pixels, threshold)
+  }
+
+  require is_within(later, scene.end, gap.strip.end), later.size > 0 or from < to
+  require is_summary(base, later, rows, threshold), is_merged(gap.pixels, base, drawn, from, to)
+
+  spec longer = scene.with_later(later, max(scene.end, gap.strip.end))
+  claim Scene { ..longer, drawn: spliced(drawn, from, to, gap, width) }.is_faithful()
+
+  add_later(scene, later, longer.end)
+  prove is_within(scene.entries, scene.start, scene.end) by { unfold scene.is_faithful() }
+  timeline.splits_at(drawn, scene.start, scene.end, from)
+  timeline.splits_at(drawn, scene.start, scene.end, to)
+  prove gap.strip.start <= scene.end
+  prove gap.pixels.size == rows.size by {
+    unfold is_summary(base, later, rows, threshold)
+    unfold is_merged(gap.pixels, base, drawn, from, to)
+  }
+
+  prove every entry in scene.entries {
+    if entry.overlaps(gap.strip) { shows(gap, entry, rows, threshold) }
+  } by {
+    spec time = max(entry.start, gap.strip.start)
+    spec position = timeline.position_of(drawn, scene.start, scene.end, from, to, time)
+    shown_at(scene, position, entry)
+    prove every y, pixel in gap.pixels {
+      drawn[position].pixels.size == rows.size and drawn[position].pixels[y] <= pixel
+    } by {
+      unfold is_merged(gap.pixels, base, drawn, from, to)
+    }
+
+    is_still_shown(drawn[position], gap, entry, rows, threshold)
+  }
+
+  prove every entry in later { shows(gap, entry, rows, threshold) } by {
+    unfold is_summary(base, later, rows, threshold)
+    unfold is_merged(gap.pixels, base, drawn, from, to)
+  }
+
+  prove every y, row in rows { is_heard(gap.pixels[y], longer.entries, gap.strip, row) } by {
+    is_still_heard(scene, gap, from, to, later, base, y)
+  }
+
+  unfold is_true_to(gap, longer.entries, rows, threshold)
+  stays_faithful(longer, gap, from, to, width)
+}
+
+// Whether each pixel is the strongest in its row of `base` and the columns in from..to.
+pub spec fn is_merged(pixels: [u8], base: [u8], drawn: [Drawn], from: Int, to: Int) -> Bool {
+  opaque
+
+  0 <= from
+    and to <= drawn.size
+    and base.size == pixels.size
+    and (every position in from..to { drawn[position].pixels.size == pixels.size })
+    and every y, pixel in pixels {
+      base[y] <= pixel
+        and (every position in from..to { drawn[position].pixels[y] <= pixel })
+        and (pixel == base[y] or any position in from..to { drawn[position].pixels[y] == pixel })
+    }
+}
+
+pub proof fn merge_next(before: [u8], after: [u8], base: [u8], drawn: [Drawn], from: Int, to: Int) {
+  require is_merged(before, base, drawn, from, to), 0 <= from <= to < drawn.size
+  require after.size == before.size, drawn[to].pixels.size == before.size
+  require every y, pixel in after {
+    is_held(pixel, before[y], drawn[to].pixels, before.size, y, 1)
+  }
+
+  claim is_merged(after, base, drawn, from, to + 1)
+
+  prove every y, pixel in after { pixel == max(before[y], drawn[to].pixels[y]) }
+
+  unfold is_merged(before, base, drawn, from, to)
+  unfold is_merged(after, base, drawn, from, to + 1)
+}
+
+// Whether the entries are quiet columns, and each pixel is their strongest level in its row.
+pub spec fn is_summary(pixels: [u8], entries: [Entry], rows: [Row], threshold: u8) -> Bool {
+  opaque
+
+  pixels.size == rows.size
+    and (every entry in entries {
+      is_below(entry.levels, threshold) and is_under(entry.levels, pixels, rows)
+    })
+    and every y, row in rows {
+      if entries.size == 0 {
+        pixels[y] == 0
+      } else {
+        any entry in entries { row_has(entry.levels, row, pixels[y]) }
+      }
+    }
+}
+
+proof fn is_still_shown(column: Drawn, gap: Drawn, entry: Entry, rows: [Row], threshold: u8) {
+  require shows(column, entry, rows, threshold),
+    column.strip.kind is not :missing,
+    gap.strip.kind is :silence
+  require is_below(column.pixels, threshold), gap.pixels.size == rows.size
+  require gap.strip.start <= column.strip.start, column.strip.end <= gap.strip.end
+  require every y, pixel in gap.pixels { column.pixels[y] <= pixel }
+  claim shows(gap, entry, rows, threshold)
+}
+
+proof fn is_still_heard(
+  scene: Scene,
+  gap: Drawn,
+  from: Int,
+  to: Int,
+  later: [Entry],
+  base: [u8],
+  y: Int,
+) {
+  spec drawn = scene.drawn
+  spec rows = scene.rows
+
+  require scene.is_faithful(), 0 <= from <= to <= drawn.size
+  require is_summary(base, later, rows, scene.threshold),
+    is_merged(gap.pixels, base, drawn, from, to)
+  require every position in from..to {
+    drawn[position].strip.kind is not :missing
+      and gap.strip.start <= drawn[position].strip.start
+      and drawn[position].strip.end <= gap.strip.end
+  }
+
+  require every entry in later { entry.overlaps(gap.strip) }
+  require later.size > 0 or from < to, 0 <= y < rows.size, gap.pixels.size == rows.size
+
+  claim is_heard(gap.pixels[y], scene.entries + later, gap.strip, rows[y])
+
+  unfold is_summary(base, later, rows, scene.threshold)
+  unfold is_merged(gap.pixels, base, drawn, from, to)
+  prove every position in from..to {
+    is_heard(drawn[position].pixels[y], scene.entries, gap.strip, rows[y])
+  } by {
+    heard_at(scene, position, y)
+  }
+
+  if later.size > 0 and gap.pixels[y] == base[y] {
+    prove is_heard(gap.pixels[y], later, gap.strip, rows[y])
+  } else {
+    prove if from < to { drawn[from].pixels[y] <= gap.pixels[y] }
+    prove is_heard(gap.pixels[y], scene.entries, gap.strip, rows[y])
+  }
+}
+
+spec fn Scene.with_later(self, later: [Entry], end: Moment) -> Scene {
+  Scene { ..self, end, entries: @entries + later }
+}
+
+// What's recorded after the picture's end has no bearing on its columns.
+proof fn add_later(scene: Scene, later: [Entry], end: Moment) {
+  require scene.is_valid(), is_within(later, scene.end, end), scene.end <= end
+  claim scene.with_later(later, end).is_faithful()
+
+  timeline.splits_at(scene.drawn, scene.start, scene.end, scene.drawn.size)
+  timeline.splits_at(scene.drawn, scene.start, scene.end, 0)
+  unfold is_seamless(scene.drawn, scene.start, scene.end)
+  unfold scene.is_faithful()
+  prove every column in scene.drawn {
+    is_true_to(column, scene.entries + later, scene.rows, scene.threshold)
+  } by {
+    ignores_later(column, scene.entries, scene.rows, scene.threshold, later)
+  }
+
+  unfold scene.with_later(later, end).is_faithful()
+}
+
+proof fn ignores_later(
+  column: Drawn,
+  entries: [Entry],
+  rows: [Row],
+  threshold: u8,
+  later: [Entry],
+) {
+  require is_true_to(column, entries, rows, threshold)
+  require every entry in later { column.strip.end <= entry.start }
+  claim is_true_to(column, entries + later, rows, threshold)
+
+  unfold is_true_to(column, entries, rows, threshold)
+  unfold is_true_to(column, entries + later, rows, threshold)
+}
+
+proof fn stays_faithful(scene: Scene, gap: Drawn, from: Int, to: Int, width: Int) {
+  require scene.is_faithful(), is_true_to(gap, scene.entries, scene.rows, scene.threshold)
+  require 0 <= from <= to <= scene.drawn.size, width >= 1
+
+  spec after = Scene { ..scene, drawn: spliced(scene.drawn, from, to, gap, width) }
+  claim after.is_faithful()
+
+  unfold scene.is_faithful()
+  unfold after.is_faithful()
+}
+
+pub proof fn shown_at(scene: Scene, position: Int, entry: Entry) {
+  require scene.is_faithful(), 0 <= position < scene.drawn.size
+  require scene.entries.has(entry), entry.overlaps(scene.drawn[position].strip)
+  claim shows(scene.drawn[position], entry, scene.rows, scene.threshold)
+
+  unfold scene.is_faithful()
+  unfold is_true_to(scene.drawn[position], scene.entries, scene.rows, scene.threshold)
+}
+
+pub proof fn heard_at(scene: Scene, position: Int, y: Int) {
+  require scene.is_faithful(), 0 <= position < scene.drawn.size, 0 <= y < scene.rows.size
+
+  spec column = scene.drawn[position]
+  claim column.pixels.size == scene.rows.size
+  claim column.strip.kind is :missing
+    or is_heard(column.pixels[y], scene.entries, column.strip, scene.rows[y])
+
+  unfold scene.is_faithful()
+  unfold is_true_to(column, scene.entries, scene.rows, scene.threshold)
+}
+
+pub proof fn paints(pixels: [u8], levels: [u8], rows: [Row]) {
+  require levels.size > 0, pixels.size == rows.size, covers_every_bin(rows, 0, levels.size)
+  require every y, row in rows { is_peak(pixels[y], levels, row.first_bin, row.last_bin + 1) }
+  claim is_painted(pixels, levels, rows)
+}
