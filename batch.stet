@@ -1,7 +1,7 @@
 // The columns of one call of push.
 
 import ./peaks { is_held }
-import ./recording { Entry, is_painted, is_summary, is_within, partway }
+import ./recording { Entry, is_painted, is_summary, is_unbroken, is_within, partway }
 import ./scale { Count, Row }
 
 pub data Batch { start: Moment, end: Moment, levels: [u8], bin_count: Count, size: Size }
@@ -50,6 +50,21 @@ pub proof fn Batch.is_in_order(self, from: Int, to: Int) {
 
   spec length = (@end - @start).micros()
   prove if from < to { length * to >= length * from + @size }
+}
+
+pub proof fn Batch.has_no_break(self, from: Int, to: Int) {
+  require 0 <= from <= to <= @size
+
+  spec later = @entries()[from..to]
+  claim is_unbroken(later, @time_of(from), @time_of(to))
+
+  prove every i, entry in later {
+    entry.start == @time_of(from + i) and entry.end == @time_of(from + i + 1)
+  } by {
+    @entry_at(from + i)
+  }
+
+  unfold is_unbroken(later, @time_of(from), @time_of(to))
 }
 
 // Painting the strongest level of each bin is as good as painting each column and merging them.

@@ -3,6 +3,8 @@
 
 pub module
 
+part promises
+
 import ./batch { Batch }
 import ./decibels
 import ./ledger
@@ -418,6 +420,7 @@ fn Picture.fold(edit self, batch: Batch, from: Int, to: Int, kept: Int = 0) {
   @paint_peaks(batch, from, to)
   if from < to { @ledger.advance(:silence, end) }
   proof batch.is_in_order(from, to)
+  proof batch.has_no_break(from, to)
 
   spec base = @canvas
   spec later = batch.entries()[from..to]

@@ -49,6 +49,16 @@ pub spec fn is_within(entries: [Entry], start: Moment, end: Moment) -> Bool {
   every entry in entries { start <= entry.start < entry.end <= end }
 }
 
+// Whether the entries run from start to end, each from where the one before it ends.
+pub spec fn is_unbroken(entries: [Entry], start: Moment, end: Moment) -> Bool {
+  opaque
+
+  if entries.size == 0 { return start == end }
+  entries[0].start == start
+    and entries[entries.size - 1].end == end
+    and every i in 1..entries.size { entries[i].start == entries[i - 1].end }
+}
+
 pub spec fn is_below(levels: [u8], threshold: u8) -> Bool {
   every level in levels { level < threshold }
 }
@@ -68,6 +78,7 @@ pub spec fn Scene.is_faithful(self) -> Bool {
   opaque
 
   is_within(@entries, @start, @end)
+    and is_unbroken(@entries, @start, @end)
     and every column in @drawn { is_true_to(column, @entries, @rows, @threshold) }
 }
 

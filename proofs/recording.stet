@@ -66,6 +66,7 @@ pub proof fn add_fold(
   spec drawn = scene.drawn
   spec rows = scene.rows
   spec threshold = scene.threshold
+  spec end = if to == drawn.size { gap.strip.end } else { scene.end }
 
   require scene.is_valid(), width >= 1
   require can_replace(drawn, scene.end, from, to, gap.strip), gap.strip.kind is :silence
@@ -73,10 +74,11 @@ pub proof fn add_fold(
     drawn[position].strip.kind is not :missing and is_below(drawn[position].pixels, threshold)
   }
 
-  require is_within(later, scene.end, gap.strip.end), later.size > 0 or from < to
+  require is_within(later, scene.end, end), later.size > 0 or from < to
+  require is_unbroken(later, scene.end, end)
   require is_summary(base, later, rows, threshold), is_merged(gap.pixels, base, drawn, from, to)
 
-  spec longer = scene.with_later(later, max(scene.end, gap.strip.end))
+  spec longer = scene.with_later(later, end)
   claim Scene { ..longer, drawn: spliced(drawn, from, to, gap, width) }.is_faithful()
 
   add_later(scene, later, longer.end)
@@ -223,6 +225,7 @@ spec fn Scene.with_later(self, later: [Entry], end: Moment) -> Scene {
 // What's recorded after the picture's end has no bearing on its columns.
 proof fn add_later(scene: Scene, later: [Entry], end: Moment) {
   require scene.is_valid(), is_within(later, scene.end, end), scene.end <= end
+  require is_unbroken(later, scene.end, end)
   claim scene.with_later(later, end).is_faithful()
 
   timeline.splits_at(scene.drawn, scene.start, scene.end, scene.drawn.size)
@@ -235,6 +238,7 @@ proof fn add_later(scene: Scene, later: [Entry], end: Moment) {
     ignores_later(column, scene.entries, scene.rows, scene.threshold, later)
   }
 
+  stays_unbroken(scene.entries, later, scene.start, scene.end, end)
   unfold scene.with_later(later, end).is_faithful()
 }
 
@@ -289,4 +293,32 @@ pub proof fn paints(pixels: [u8], levels: [u8], rows: [Row]) {
   require levels.size > 0, pixels.size == rows.size, covers_every_bin(rows, 0, levels.size)
   require every y, row in rows { is_peak(pixels[y], levels, row.first_bin, row.last_bin + 1) }
   claim is_painted(pixels, levels, rows)
+}
+
+pub proof fn has_entry_at(entries: [Entry], start: Moment, end: Moment, time: Moment) {
+  require is_unbroken(entries, start, end), start <= time < end
+  decreases entries.size
+  claim any entry in entries { entry.start <= time < entry.end }
+
+  unfold is_unbroken(entries, start, end)
+  spec last = entries[entries.size - 1]
+  if time < last.start {
+    unfold is_unbroken(entries[..entries.size - 1], start, last.start)
+    has_entry_at(entries[..entries.size - 1], start, last.start, time)
+  }
+}
+
+proof fn stays_unbroken(
+  entries: [Entry],
+  later: [Entry],
+  start: Moment,
+  middle: Moment,
+  end: Moment,
+) {
+  require is_unbroken(entries, start, middle), is_unbroken(later, middle, end)
+  claim is_unbroken(entries + later, start, end)
+
+  unfold is_unbroken(entries, start, middle)
+  unfold is_unbroken(later, middle, end)
+  unfold is_unbroken(entries + later, start, end)
 }

@@ -243,3 +243,12 @@ pub spec fn position_of(
     position_of(drawn, start, end, from + 1, to, time)
   }
 }
+
+pub proof fn is_inside(drawn: [Drawn], start: Moment, end: Moment, position: Int) {
+  require is_seamless(drawn, start, end), 0 <= position < drawn.size
+  claim start <= drawn[position].strip.start and drawn[position].strip.end <= end
+
+  splits_at(drawn, start, end, 0)
+  splits_at(drawn, start, end, drawn.size)
+  unfold is_seamless(drawn, start, end)
+}
