@@ -122,6 +122,18 @@ pub type Picture {
     }
   }
 
+  // The settings and the rows never change, and nor does a column that has settled.
+  claim every method {
+    identical(@settings, old @settings) and identical(@scale.rows, old @scale.rows)
+  }
+  claim every method { @keeps_settled_of(old self) }
+
+spec fn Picture.keeps_settled_of(self, before: Picture) -> Bool {
+  before.settled_end() <= @settled_end() and every position in 0..before.settled_end() {
+    @ring.drawn[position] == before.ring.drawn[position]
+  }
+}
+
 // Returns where the gap of the silence at the end is, or would be.
 spec fn Picture.gap_from(self) -> Int { @silence.position + @settings.margin }
 
@@ -145,6 +157,16 @@ data Silence { position: Size, size: Int = 0 }
 
 // Makes an empty picture of a recording that begins at start.
 pub fn Picture.new(settings: Settings, start: Moment) -> Picture fails BadSettings {
+  claim succeeds
+    == (settings.band.is_valid()
+      and settings.fold_after >= settings.gap_width + 2 * settings.margin)
+  claim if succeeds {
+    identical(result.settings, settings)
+      and result.recorded.size == 0
+      and result.ledger.start == start
+      and result.ledger.end == start
+  }
+
   if not settings.band.is_valid() { fail :bad_band }
 
   // Otherwise a fold could make a silence wider.
@@ -177,6 +199,9 @@ pub fn Picture.end(self) -> Int { @ring.end }
 // Returns the position before which no pixel column will change. The later ones belong to a silence
 // or a hole that may still grow.
 pub fn Picture.settled_end(self) -> Int {
+  claim never panics
+  claim 0 <= result <= @end() and @end() - result <= @settings.fold_after
+
   if @ends_in_hole() { return @ring.end - @settings.gap_width }
   @silence.position + min(@silence.size, @settings.margin)
 }
@@ -249,6 +274,7 @@ pub fn Picture.push(edit self, start: Moment, end: Moment, levels: [u8]) fails B
   while index < batch.size {
     invariant @ledger.end == batch.time_of(index)
     invariant @recorded == recorded + batch.entries()[..index]
+    invariant @keeps_settled_of(old self) and identical(@scale.rows, old @scale.rows)
     decreases batch.size - index
 
     quiet_count =
@@ -366,6 +392,7 @@ fn Picture.display(edit self, batch: Batch, from: Int, to: Int) {
     invariant @ring.end == old @ring.end + index - from
       and @silence.position == old @silence.position
     invariant @recorded == old @recorded + batch.entries()[from..index]
+    invariant @keeps_settled_of(old self) and identical(@scale.rows, old @scale.rows)
     invariant @silence.size == old @silence.size + index - from
 
     @display_column(batch, index)
@@ -407,7 +434,6 @@ fn Picture.fold(edit self, batch: Batch, from: Int, to: Int, kept: Int = 0) {
   proved require @silence.size + (to - from) - @settings.margin - kept > @settings.gap_width
   proved require @is_up_to(batch, from)
   claim @ring.end == @silence.position + @settings.margin + @settings.gap_width + kept
-  claim identical(@settings, old @settings) and @scale.bin_count == old @scale.bin_count
   claim @ledger.end == batch.time_of(to)
   claim @recorded == old @recorded + batch.entries()[from..to]
   claim @ledger.missing == old @ledger.missing and @ledger.start == old @ledger.start
@@ -471,7 +497,7 @@ fn Picture.paint_peaks(edit self, batch: Batch, from: Int, to: Int) {
   spec later = batch.entries()[from..to]
   claim recording.is_summary(@canvas, later, @scale.rows, @settings.threshold)
   claim recording.is_within(later, batch.time_of(from), batch.time_of(to))
-  claim is_below(@canvas, @settings.threshold) and identical(@scale.rows, old @scale.rows)
+  claim is_below(@canvas, @settings.threshold)
 
   if from == to {
     @canvas.fill(0)
