@@ -210,8 +210,9 @@ pub fn Picture.settled_end(self) -> Int {
 pub fn Picture.strip(self, position: Int) -> Strip {
   require @first() <= position < @end()
   claim never panics
-  claim result == @ring.drawn[position].strip
+  claim result == @ring.drawn[position].strip and result.start < result.end
 
+  proof timeline.meets_next(@ring.drawn, @ledger.start, @ledger.end, position)
   @ring.strip(position)
 }
 

@@ -22,6 +22,11 @@ pub fn DecibelRange.level(self, decibels: F32) -> u8 {
 // Writes the level of each energy, or if any is NaN, writes nothing.
 pub simd fn DecibelRange.convert(self, decibels: [F32], edit levels: [u8]) fails NotANumber {
   require levels.size == decibels.size
+  claim fails == any energy in decibels { energy.is_nan() }
+  claim if fails { levels == old levels }
+  claim if succeeds {
+    every i, energy in decibels { levels[i] == @level(energy) }
+  }
 
   if decibels.find_where(energy => energy.is_nan()) is some(index) { fail NotANumber { index } }
   for i, energy in decibels { levels[i] = @level(energy) }

@@ -10,8 +10,20 @@ pub data Tick { x: Int, time: Moment, is_resumption: Bool }
 // reader can't work out the time after a gap from its neighbors, so those ticks are given room
 // first.
 pub fn View.ticks(self, spacing: Count) -> List<Tick> {
+  claim every tick in result { @is_true_tick(tick) }
+  claim every i in 1..result.size { result[i].x - result[i - 1].x >= spacing }
+
   var ticks = List<Tick>(), is_crowded = List.filled(@width, false)
   for tick in @resumptions() + @round_times(spacing) {
+    invariant is_crowded.size == @width and every placed in ticks { @is_true_tick(placed) }
+    invariant every placed in ticks {
+      every x in 0..@width {
+        if placed.x - spacing < x < placed.x + spacing { is_crowded[x] }
+      }
+    }
+
+    invariant are_apart(ticks, spacing)
+
     if is_crowded[tick.x] { continue }
     is_crowded[max(tick.x - spacing + 1, 0)..min(tick.x + spacing, @width)].fill(true)
     ticks.push(tick)
@@ -21,11 +33,31 @@ pub fn View.ticks(self, spacing: Count) -> List<Tick> {
   ticks
 }
 
+// Whether a tick is on a column at full width, and gives a time in it.
+spec fn View.is_true_tick(self, tick: Tick) -> Bool {
+  position = @left + tick.x
+  if not (0 <= tick.x < @width and @picture.first() <= position < @picture.end()) { return false }
+  strip = @picture.strip(position)
+  strip.kind is :sound
+    and strip.start <= tick.time < strip.end
+    and (not tick.is_resumption or tick.time == strip.start)
+}
+
+spec fn are_apart(ticks: [Tick], spacing: Int) -> Bool {
+  every i, a in ticks {
+    every j, b in ticks { i == j or a.x - b.x >= spacing or b.x - a.x >= spacing }
+  }
+}
+
 // Returns a tick for each place where time resumes. The longest jump is first, since that's where a
 // bat's pass begins.
 fn View.resumptions(self) -> List<Tick> {
+  claim every tick in result { @is_true_tick(tick) }
+
   var jumps = List<(Duration, Tick)>()
   for x in 0..@width {
+    invariant every earlier in jumps { @is_true_tick(earlier.1) }
+
     strip = @sound_at(x) else continue
     jump = @jump_before(@left + x) else continue
     jumps.push((jump, Tick { x, time: strip.start, is_resumption: true }))
@@ -44,6 +76,8 @@ fn View.jump_before(self, position: Int) -> Duration? {
 }
 
 fn View.round_times(self, spacing: Count) -> List<Tick> {
+  claim every tick in result { @is_true_tick(tick) }
+
   step = @round_step(spacing) else return []
   var ticks = List<Tick>()
   for x in 0..@width {
