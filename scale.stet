@@ -114,8 +114,9 @@ fn rows_of(band: Band, height: Count) -> List<Row> {
   for y in 0..height {
     invariant covers_every_bin(rows, if y == height { 0 } else { last_bin + 1 }, band.bin_count)
 
+    // In a very narrow band, rounding could otherwise put a row's floor above its ceiling.
     rows_below = height - 1 - y
-    low_hz = band.low_hz * (octaves * F64(rows_below) / F64(height)).exp2()
+    low_hz = min(band.low_hz * (octaves * F64(rows_below) / F64(height)).exp2(), high_hz)
     var first_bin = last_bin
     while first_bin > 0 and (rows_below == 0 or band.bin_floor(first_bin) > low_hz) {
       first_bin -= 1

@@ -88,3 +88,39 @@ test "a call in a single bin shows at full strength" {
     expect painted(scale, levels).max() == 201
   }
 }
+
+test "any valid band has rows that fall in order, and a row for each of its frequencies" (
+  a: F64,
+  b: F64,
+  bin_count: Small,
+  height: Small,
+  share: u8,
+) {
+  band = Band { low_hz: min(a.abs(), b.abs()), high_hz: max(a.abs(), b.abs()), bin_count }
+  if band.is_valid() { expect_rows_in_order(band, height, share) }
+}
+
+test "a band that's as narrow as a float allows still has rows in order" (
+  low: Small,
+  steps: Small,
+  height: Small,
+) {
+  low_hz = 1000.0 / F64(low)
+  band = Band { low_hz, high_hz: F64.from_bits(low_hz.bits() + u64(steps)), bin_count: 3 }
+  expect_rows_in_order(band, height, 128)
+}
+
+test "rounding doesn't turn the top row upside down" {
+  band = Band { low_hz: 333.3333333333333, high_hz: 333.3333333333334, bin_count: 3 }
+  expect_rows_in_order(band, 4, 128)
+}
+
+fn expect_rows_in_order(band: Band, height: Count, share: u8) {
+  scale = Scale.new(band, height)
+  for row in scale.rows {
+    expect band.low_hz <= row.low_hz <= row.high_hz <= band.high_hz
+  }
+
+  hz = band.low_hz + (band.high_hz - band.low_hz) / 256.0 * F64(share)
+  expect scale.row_of(hz) is not none
+}
