@@ -128,3 +128,9 @@ test "a refusal says what's wrong" {
   expect "{BadSettings.folds_too_soon}"
     == "fold_after has to be at least gap_width plus two margins"
 }
+
+test "the default settings are those in the README" {
+  defaults = Settings { band: tiny.band, threshold: 100 }
+  expect defaults
+    == Settings { ..defaults, height: 256, history: 8192, fold_after: 200, margin: 8, gap_width: 4 }
+}

@@ -17,3 +17,15 @@ test "a stronger level is brighter" {
     expect brightness(silence[level]) > brightness(silence[level - 4])
   }
 }
+
+test "a color's bytes are red, green, blue and an opaque alpha" {
+  expect [0, 128, 255].map(level => sound[level].le_bytes())
+    == [[0, 0, 4, 255], [188, 55, 83, 255], [252, 255, 164, 255]]
+  expect [0, 255].map(level => silence[level].le_bytes())
+    == [[10, 50, 90, 255], [170, 230, 255, 255]]
+}
+
+test "missing data has stripes even where it's one pixel wide" {
+  position = each(0..8)
+  expect List.filled_by(8, y => missing(position, y)).count(color => color == missing(0, 0)) == 4
+}

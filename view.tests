@@ -62,6 +62,14 @@ test round_step_over {
   61m  => 2h
 }
 
+test "each step is a round time, and none is more than three times the one before" {
+  for i, step in round_steps {
+    expect [1s, 1m, 1h].first_where(unit => step < unit) is some(unit) and unit % step == 0s
+    expect step < 1s or step % (if step < 1m { 1s } else { 1m }) == 0s
+    if i > 0 { expect round_steps[i - 1] < step <= 3 * round_steps[i - 1] }
+  }
+}
+
 fn ticks_of(view: View, spacing: Count) -> List<(Int, Int)> {
   view.ticks(spacing).map(tick => (tick.x, tick.time.ms()))
 }
@@ -226,6 +234,18 @@ test "the ruler's bar is under the gaps that a click finds, and its ticks are th
         else => expect mark_of(color) == if ticks.any(tick => tick.x == x) { "#" } else { " " }
       }
     }
+  }
+}
+
+test "a label ends before the next tick, however often time resumes" {
+  var picture = Picture.new(Settings { ..tiny, history: 300 }, ms(0))
+  play(edit picture, "# ".repeat(100))
+  view = picture.latest(300)
+  rows = ruler_sketch(view, 0s)
+  lines = List.filled_by(300, x => x).filter(x => rows[bar_height][x] == '#')
+  expect lines == [3, 93, 183, 273]
+  for x in lines[1..] {
+    expect rows[label_top..].all(row => row[x - 6..x].is_blank())
   }
 }
 

@@ -194,3 +194,40 @@ test "a threshold of 0 folds nothing" {
   picture.push(Moment.epoch(), Moment.from_ms(500), List.filled(7 * 500, u8(0)))
   expect picture.end() == 500 and picture.ledger.folded() == 0s
 }
+
+fn pushed(settings: Settings, levels: [u8], edit rng: random.Rng, most: Int) -> Picture {
+  var picture = Picture.new(settings, Moment.epoch()), done = 0
+  while done < levels.size / 7 {
+    next = min(done + 1 + rng.below(most), levels.size / 7)
+    picture.push(Moment.from_ms(done), Moment.from_ms(next), levels[done * 7..next * 7])
+    done = next
+  }
+
+  picture
+}
+
+// The margins here are wider than the plain version's, so that a batch often ends inside one.
+test "how columns are cut into batches makes no difference" (seed: u32, margin: Few, history: u8) {
+  settings = Settings {
+    band,
+    threshold: 200,
+    height: 3,
+    history: Int(history) + 1,
+    fold_after: 40,
+    margin: u32(4 * margin),
+  }
+
+  var rng = random.new(seed), levels = List<u8>()
+  for _ in 0..30 { levels.append(random_levels(edit rng, settings.threshold)) }
+
+  singly = pushed(settings, levels, edit rng, 1)
+  for most in [3, 20, 100, 1_000_000] {
+    picture = pushed(settings, levels, edit rng, most)
+    expect picture.ledger == singly.ledger
+    expect picture.end() == singly.end() and picture.settled_end() == singly.settled_end()
+    for position in picture.first()..picture.end() {
+      expect picture.strip(position) == singly.strip(position)
+      expect picture.column(position) == singly.column(position)
+    }
+  }
+}
