@@ -100,6 +100,14 @@ pub type Picture {
   // The ledger's totals are those of the pixel columns, including any that have scrolled away.
   claim timeline.adds_up(@ring.drawn, @ledger, @settings.gap_width)
 
+  // Holes that follow each other make one gap.
+  claim every position in 1..@ring.end {
+    if @ring.drawn[position - 1].strip.kind is :missing
+        and @ring.drawn[position].strip.kind is :missing {
+      timeline.continues_gap(@ring.drawn, position)
+    }
+  }
+
   // A picture ends in a call, a hole or a silence, which is at full width except for any one gap.
   claim if @ring.end > 0 and @ring.drawn[@ring.end - 1].strip.kind is :missing {
     timeline.is_gap(@ring.drawn, @ring.end - @settings.gap_width, @settings.gap_width, :missing)

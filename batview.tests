@@ -38,6 +38,14 @@ test "time with no data is marked, before, between and after columns" {
   expect picture.ledger.displayed == 2999us and picture.ledger.elapsed() == 21ms
 }
 
+test "holes that follow each other make one gap, even if it's the only pixel column" {
+  gap_width = each(1, 2)
+  var picture = Picture.new(Settings { ..tiny, gap_width }, ms(0))
+  play(edit picture, "   ")
+  expect picture.end() == gap_width
+  expect picture.strip(0) == Strip { kind: :missing, start: ms(0), end: ms(3) }
+}
+
 test "the earliest and latest possible times add up" {
   earliest = try Moment.checked_from_micros(-(1 << 59))
   latest = try Moment.checked_from_micros(1 << 59)
