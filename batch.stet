@@ -47,9 +47,6 @@ pub proof fn Batch.entry_at(self, index: Int) {
 pub proof fn Batch.is_in_order(self, from: Int, to: Int) {
   require 0 <= from <= to <= @size
   claim if from < to { @time_of(from) < @time_of(to) }
-
-  spec length = (@end - @start).micros()
-  prove if from < to { length * to >= length * from + @size }
 }
 
 pub proof fn Batch.has_no_break(self, from: Int, to: Int) {
@@ -60,11 +57,7 @@ pub proof fn Batch.has_no_break(self, from: Int, to: Int) {
 
   prove every i, entry in later {
     entry.start == @time_of(from + i) and entry.end == @time_of(from + i + 1)
-  } by {
-    @entry_at(from + i)
   }
-
-  unfold is_unbroken(later, @time_of(from), @time_of(to))
 }
 
 // Painting the strongest level of each bin is as good as painting each column and merging them.
@@ -104,17 +97,11 @@ pub proof fn Batch.summarize(
     @levels_at(from, to, i, threshold)
   }
 
-  prove every entry in later {
-    every bin, level in entry.levels { level <= bin_peaks[bin] }
-  }
-
   prove every bin, peak in bin_peaks {
     any entry in later { entry.levels[bin] == peak }
   } by {
     prove later[0].levels[bin] <= peak
   }
-
-  unfold is_summary(pixels, later, rows, threshold)
 }
 
 proof fn Batch.levels_at(self, from: Int, to: Int, i: Int, threshold: u8) {

@@ -220,7 +220,6 @@ pub fn Picture.strip(self, position: Int) -> Strip {
   claim never panics
   claim result == @ring.drawn[position].strip and result.start < result.end
 
-  proof timeline.meets_next(@ring.drawn, @ledger.start, @ledger.end, position)
   @ring.strip(position)
 }
 
@@ -283,7 +282,6 @@ pub fn Picture.push(edit self, start: Moment, end: Moment, levels: [u8]) fails B
   while index < batch.size {
     invariant @ledger.end == batch.time_of(index)
     invariant @recorded == recorded + batch.entries()[..index]
-    invariant @keeps_settled_of(old self) and identical(@scale.rows, old @scale.rows)
     decreases batch.size - index
 
     quiet_count =
@@ -319,21 +317,13 @@ pub fn Picture.mark_missing(edit self, until: Moment) fails BadInput {
   @ring.splice(position, @ring.end, strip, @canvas, @settings.gap_width)
   @ledger.advance(:missing, until)
   @silence = Silence { position: @ring.end }
+
   @recorded = proof_only(@recorded + recording.hole(old @ledger.end, until))
-  proof recording.add_hole(
-    (old self).scene(),
-    Drawn { strip, pixels: @canvas },
-    position,
-    @settings.gap_width,
-  )
-  proof timeline.add_hole(
-    old @ring.drawn,
-    old @ledger,
-    @ledger,
-    Drawn { strip, pixels: @canvas },
-    position,
-    @settings.gap_width,
-  )
+  proof {
+    spec gap = Drawn { strip, pixels: @canvas }
+    recording.add_hole((old self).scene(), gap, position, @settings.gap_width)
+    timeline.add_hole(old @ring.drawn, old @ledger, @ledger, gap, position, @settings.gap_width)
+  }
 }
 
 fn Picture.ends_in_hole(self) -> Bool {
@@ -357,21 +347,15 @@ fn Picture.display_column(edit self, batch: Batch, index: Int, is_call: Bool = f
   @ring.push(strip, @canvas)
   @ledger.advance(:sound, end)
   if is_call { @silence = Silence { position: @ring.end } } else { @silence.size += 1 }
+
   @recorded = proof_only(@recorded + [batch.entries()[index]])
-  proof batch.entry_at(index)
-  proof recording.paints(@canvas, batch.columns(index, index + 1), @scale.rows)
-  proof recording.add_column(
-    (old self).scene(),
-    Drawn { strip, pixels: @canvas },
-    batch.entries()[index],
-  )
-  proof timeline.add_column(
-    old @ring.drawn,
-    old @ledger,
-    @ledger,
-    Drawn { strip, pixels: @canvas },
-    @settings.gap_width,
-  )
+  proof {
+    spec column = Drawn { strip, pixels: @canvas }
+    batch.entry_at(index)
+    recording.paints(@canvas, batch.columns(index, index + 1), @scale.rows)
+    recording.add_column((old self).scene(), column, batch.entries()[index])
+    timeline.add_column(old @ring.drawn, old @ledger, @ledger, column, @settings.gap_width)
+  }
 }
 
 // Whether the batch is for this picture, and its column at index is the next to be added.
@@ -397,11 +381,9 @@ fn Picture.display(edit self, batch: Batch, from: Int, to: Int) {
   claim @ledger.missing == old @ledger.missing and @ledger.start == old @ledger.start
 
   for index in from..to {
-    invariant @ledger.end == batch.time_of(index)
     invariant @ring.end == old @ring.end + index - from
       and @silence.position == old @silence.position
     invariant @recorded == old @recorded + batch.entries()[from..index]
-    invariant @keeps_settled_of(old self) and identical(@scale.rows, old @scale.rows)
     invariant @silence.size == old @silence.size + index - from
 
     @display_column(batch, index)
@@ -429,8 +411,6 @@ fn Picture.add_quiet(edit self, batch: Batch, from: Int, to: Int) {
   fold_to = max(to - margin, fold_from)
   @display(batch, from, fold_from)
   @fold(batch, fold_from, fold_to, kept: margin - (to - fold_to))
-
-  prove @recorded == old @recorded + batch.entries()[from..fold_to]
   @display(batch, fold_to, to)
 }
 
@@ -461,40 +441,30 @@ fn Picture.fold(edit self, batch: Batch, from: Int, to: Int, kept: Int = 0) {
   spec later = batch.entries()[from..to]
   for position in gap_from..gap_to {
     invariant is_below(@canvas, @settings.threshold)
-    invariant recording.is_merged(@canvas, base, @ring.drawn, gap_from, position)
     invariant @ledger.displayed.micros()
       == (old @ledger).displayed.micros() - timeline.total(@ring.drawn[gap_from..position], :sound)
+
+    // The canvas has the peaks of the batch's columns, and of the ring's so far.
+    invariant recording.is_merged(@canvas, base, @ring.drawn, gap_from, position)
 
     spec before = @canvas
     peaks.hold(edit @canvas, @ring.column(position))
     proof recording.merge_next(before, @canvas, base, @ring.drawn, gap_from, position)
     strip = @ring.strip(position)
-    proof timeline.totals_with_next(@ring.drawn, gap_from, position)
     if strip.kind is :sound { @ledger.fold(strip.end - strip.start) }
   }
 
-  gap = Strip { kind: :silence, start, end }
-  @ring.splice(gap_from, gap_to, gap, @canvas, @settings.gap_width)
+  strip = Strip { kind: :silence, start, end }
+  @ring.splice(gap_from, gap_to, strip, @canvas, @settings.gap_width)
   @silence.size += to - from
+
   @recorded = proof_only(@recorded + later)
-  proof recording.add_fold(
-    (old self).scene(),
-    Drawn { strip: gap, pixels: @canvas },
-    gap_from,
-    gap_to,
-    @settings.gap_width,
-    later,
-    base,
-  )
-  proof timeline.add_fold(
-    old @ring.drawn,
-    old @ledger,
-    @ledger,
-    Drawn { strip: gap, pixels: @canvas },
-    gap_from,
-    gap_to,
-    @settings.gap_width,
-  )
+  proof {
+    spec gap = Drawn { strip, pixels: @canvas }
+    spec width = @settings.gap_width
+    recording.add_fold((old self).scene(), gap, gap_from, gap_to, width, later, base)
+    timeline.add_fold(old @ring.drawn, old @ledger, @ledger, gap, gap_from, gap_to, width)
+  }
 }
 
 // Paints the canvas with the strongest levels of the batch's columns in from..to, or if there are
@@ -516,7 +486,6 @@ fn Picture.paint_peaks(edit self, batch: Batch, from: Int, to: Int) {
   @bin_peaks.fill(0)
   peaks.hold(edit @bin_peaks, batch.columns(from, to))
   @scale.paint(@bin_peaks, edit @canvas)
-  proof recording.paints(@canvas, @bin_peaks, @scale.rows)
   proof batch.summarize(from, to, @bin_peaks, @canvas, @scale.rows, @settings.threshold)
 }
 

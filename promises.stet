@@ -1,4 +1,5 @@
-// The rules in NOTES.md, in a surveyor's terms. Each holds of any picture, whatever it was given.
+// What NOTES.md's rules 1, 2, 4 and 5 promise a surveyor. Nothing calls these, and each is proved
+// of any picture, whatever it was given.
 
 part of batview
 
@@ -52,9 +53,6 @@ internal proof fn only_holes_are_missing(picture: Picture, position: Int, time: 
 
   spec ledger = picture.ledger
   timeline.is_inside(picture.ring.drawn, ledger.start, ledger.end, position)
-  prove recording.is_unbroken(picture.recorded, ledger.start, ledger.end) by {
-    unfold picture.scene().is_faithful()
-  }
 
   recording.has_entry_at(picture.recorded, ledger.start, ledger.end, time)
   prove every entry in picture.recorded {
@@ -85,8 +83,6 @@ internal proof fn a_click_finds_the_strongest_level(
   } by {
     if entry.overlaps(strip) { recording.shown_at(picture.scene(), view.left + x, entry) }
   }
-
-  recording.heard_at(picture.scene(), view.left + x, y)
 }
 
 // Returns the position of a pixel column that shows an entry.

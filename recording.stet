@@ -2,10 +2,10 @@
 
 part proofs/recording
 
+import ./peaks { is_held }
 import ./ring { Drawn, Strip, spliced }
 import ./scale { Row, covers_every_bin, is_peak }
-import ./peaks { is_held }
-import ./timeline { can_replace, continues_gap, is_gap, is_seamless, time_at }
+import ./timeline { can_replace, is_gap, is_seamless, time_at }
 
 // A column of the recording, or if it has no levels, a hole.
 pub spec data Entry { start: Moment, end: Moment, levels: List<u8> }

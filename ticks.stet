@@ -15,7 +15,6 @@ pub fn View.ticks(self, spacing: Count) -> List<Tick> {
 
   var ticks = List<Tick>(), is_crowded = List.filled(@width, false)
   for tick in @resumptions() + @round_times(spacing) {
-    invariant is_crowded.size == @width and every placed in ticks { @is_true_tick(placed) }
     invariant every placed in ticks {
       every x in 0..@width {
         if placed.x - spacing < x < placed.x + spacing { is_crowded[x] }

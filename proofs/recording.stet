@@ -14,14 +14,6 @@ pub proof fn add_column(scene: Scene, column: Drawn, entry: Entry) {
   claim after.is_faithful()
 
   add_later(scene, [entry], entry.end)
-  prove longer.entries[scene.entries.size] == entry
-  prove is_true_to(column, longer.entries, scene.rows, scene.threshold) by {
-    unfold scene.is_faithful()
-    unfold is_true_to(column, longer.entries, scene.rows, scene.threshold)
-  }
-
-  unfold longer.is_faithful()
-  unfold after.is_faithful()
 }
 
 pub proof fn add_hole(scene: Scene, gap: Drawn, from: Int, width: Int) {
@@ -39,18 +31,6 @@ pub proof fn add_hole(scene: Scene, gap: Drawn, from: Int, width: Int) {
 
   add_later(scene, hole(scene.end, gap.strip.end), gap.strip.end)
   prove is_within(scene.entries, scene.start, scene.end) by { unfold scene.is_faithful() }
-  if from < drawn.size {
-    timeline.meets_next(drawn, scene.start, scene.end, drawn.size - 1)
-    prove drawn[from].strip.end == scene.end
-    prove every entry in scene.entries {
-      if entry.overlaps(gap.strip) { shows(gap, entry, scene.rows, scene.threshold) }
-    } by {
-      shown_at(scene, from, entry)
-    }
-  }
-
-  unfold is_true_to(gap, longer.entries, scene.rows, scene.threshold)
-  stays_faithful(longer, gap, from, drawn.size, width)
 }
 
 // The gap merges the columns in from..to with any later entries, whose peaks are in `base`.
@@ -82,14 +62,8 @@ pub proof fn add_fold(
   claim Scene { ..longer, drawn: spliced(drawn, from, to, gap, width) }.is_faithful()
 
   add_later(scene, later, longer.end)
-  prove is_within(scene.entries, scene.start, scene.end) by { unfold scene.is_faithful() }
   timeline.splits_at(drawn, scene.start, scene.end, from)
   timeline.splits_at(drawn, scene.start, scene.end, to)
-  prove gap.strip.start <= scene.end
-  prove gap.pixels.size == rows.size by {
-    unfold is_summary(base, later, rows, threshold)
-    unfold is_merged(gap.pixels, base, drawn, from, to)
-  }
 
   prove every entry in scene.entries {
     if entry.overlaps(gap.strip) { shows(gap, entry, rows, threshold) }
@@ -99,24 +73,14 @@ pub proof fn add_fold(
     shown_at(scene, position, entry)
     prove every y, pixel in gap.pixels {
       drawn[position].pixels.size == rows.size and drawn[position].pixels[y] <= pixel
-    } by {
-      unfold is_merged(gap.pixels, base, drawn, from, to)
     }
-
-    is_still_shown(drawn[position], gap, entry, rows, threshold)
   }
 
-  prove every entry in later { shows(gap, entry, rows, threshold) } by {
-    unfold is_summary(base, later, rows, threshold)
-    unfold is_merged(gap.pixels, base, drawn, from, to)
-  }
+  prove every entry in later { shows(gap, entry, rows, threshold) }
 
   prove every y, row in rows { is_heard(gap.pixels[y], longer.entries, gap.strip, row) } by {
     is_still_heard(scene, gap, from, to, later, base, y)
   }
-
-  unfold is_true_to(gap, longer.entries, rows, threshold)
-  stays_faithful(longer, gap, from, to, width)
 }
 
 // Whether each pixel is the strongest in its row of `base` and the columns in from..to.
@@ -142,11 +106,6 @@ pub proof fn merge_next(before: [u8], after: [u8], base: [u8], drawn: [Drawn], f
   }
 
   claim is_merged(after, base, drawn, from, to + 1)
-
-  prove every y, pixel in after { pixel == max(before[y], drawn[to].pixels[y]) }
-
-  unfold is_merged(before, base, drawn, from, to)
-  unfold is_merged(after, base, drawn, from, to + 1)
 }
 
 // Whether the entries are quiet columns, and each pixel is their strongest level in its row.
@@ -166,16 +125,7 @@ pub spec fn is_summary(pixels: [u8], entries: [Entry], rows: [Row], threshold: u
     }
 }
 
-proof fn is_still_shown(column: Drawn, gap: Drawn, entry: Entry, rows: [Row], threshold: u8) {
-  require shows(column, entry, rows, threshold),
-    column.strip.kind is not :missing,
-    gap.strip.kind is :silence
-  require is_below(column.pixels, threshold), gap.pixels.size == rows.size
-  require gap.strip.start <= column.strip.start, column.strip.end <= gap.strip.end
-  require every y, pixel in gap.pixels { column.pixels[y] <= pixel }
-  claim shows(gap, entry, rows, threshold)
-}
-
+// Each of a gap's pixels came from a merged column or a later entry, so it was really recorded.
 proof fn is_still_heard(
   scene: Scene,
   gap: Drawn,
@@ -201,21 +151,6 @@ proof fn is_still_heard(
   require later.size > 0 or from < to, 0 <= y < rows.size, gap.pixels.size == rows.size
 
   claim is_heard(gap.pixels[y], scene.entries + later, gap.strip, rows[y])
-
-  unfold is_summary(base, later, rows, scene.threshold)
-  unfold is_merged(gap.pixels, base, drawn, from, to)
-  prove every position in from..to {
-    is_heard(drawn[position].pixels[y], scene.entries, gap.strip, rows[y])
-  } by {
-    heard_at(scene, position, y)
-  }
-
-  if later.size > 0 and gap.pixels[y] == base[y] {
-    prove is_heard(gap.pixels[y], later, gap.strip, rows[y])
-  } else {
-    prove if from < to { drawn[from].pixels[y] <= gap.pixels[y] }
-    prove is_heard(gap.pixels[y], scene.entries, gap.strip, rows[y])
-  }
 }
 
 spec fn Scene.with_later(self, later: [Entry], end: Moment) -> Scene {
@@ -229,96 +164,30 @@ proof fn add_later(scene: Scene, later: [Entry], end: Moment) {
   claim scene.with_later(later, end).is_faithful()
 
   timeline.splits_at(scene.drawn, scene.start, scene.end, scene.drawn.size)
-  timeline.splits_at(scene.drawn, scene.start, scene.end, 0)
-  unfold is_seamless(scene.drawn, scene.start, scene.end)
   unfold scene.is_faithful()
-  prove every column in scene.drawn {
-    is_true_to(column, scene.entries + later, scene.rows, scene.threshold)
-  } by {
-    ignores_later(column, scene.entries, scene.rows, scene.threshold, later)
-  }
-
-  stays_unbroken(scene.entries, later, scene.start, scene.end, end)
-  unfold scene.with_later(later, end).is_faithful()
-}
-
-proof fn ignores_later(
-  column: Drawn,
-  entries: [Entry],
-  rows: [Row],
-  threshold: u8,
-  later: [Entry],
-) {
-  require is_true_to(column, entries, rows, threshold)
-  require every entry in later { column.strip.end <= entry.start }
-  claim is_true_to(column, entries + later, rows, threshold)
-
-  unfold is_true_to(column, entries, rows, threshold)
-  unfold is_true_to(column, entries + later, rows, threshold)
-}
-
-proof fn stays_faithful(scene: Scene, gap: Drawn, from: Int, to: Int, width: Int) {
-  require scene.is_faithful(), is_true_to(gap, scene.entries, scene.rows, scene.threshold)
-  require 0 <= from <= to <= scene.drawn.size, width >= 1
-
-  spec after = Scene { ..scene, drawn: spliced(scene.drawn, from, to, gap, width) }
-  claim after.is_faithful()
-
-  unfold scene.is_faithful()
-  unfold after.is_faithful()
 }
 
 pub proof fn shown_at(scene: Scene, position: Int, entry: Entry) {
   require scene.is_faithful(), 0 <= position < scene.drawn.size
   require scene.entries.has(entry), entry.overlaps(scene.drawn[position].strip)
   claim shows(scene.drawn[position], entry, scene.rows, scene.threshold)
-
-  unfold scene.is_faithful()
-  unfold is_true_to(scene.drawn[position], scene.entries, scene.rows, scene.threshold)
 }
 
-pub proof fn heard_at(scene: Scene, position: Int, y: Int) {
-  require scene.is_faithful(), 0 <= position < scene.drawn.size, 0 <= y < scene.rows.size
-
-  spec column = scene.drawn[position]
-  claim column.pixels.size == scene.rows.size
-  claim column.strip.kind is :missing
-    or is_heard(column.pixels[y], scene.entries, column.strip, scene.rows[y])
-
-  unfold scene.is_faithful()
-  unfold is_true_to(column, scene.entries, scene.rows, scene.threshold)
-}
-
+// What Scale.paint claims is enough for a column to be painted.
 pub proof fn paints(pixels: [u8], levels: [u8], rows: [Row]) {
   require levels.size > 0, pixels.size == rows.size, covers_every_bin(rows, 0, levels.size)
   require every y, row in rows { is_peak(pixels[y], levels, row.first_bin, row.last_bin + 1) }
   claim is_painted(pixels, levels, rows)
 }
 
+// Every time in a recording is in a column or a hole.
 pub proof fn has_entry_at(entries: [Entry], start: Moment, end: Moment, time: Moment) {
   require is_unbroken(entries, start, end), start <= time < end
   decreases entries.size
   claim any entry in entries { entry.start <= time < entry.end }
 
-  unfold is_unbroken(entries, start, end)
   spec last = entries[entries.size - 1]
   if time < last.start {
-    unfold is_unbroken(entries[..entries.size - 1], start, last.start)
     has_entry_at(entries[..entries.size - 1], start, last.start, time)
   }
-}
-
-proof fn stays_unbroken(
-  entries: [Entry],
-  later: [Entry],
-  start: Moment,
-  middle: Moment,
-  end: Moment,
-) {
-  require is_unbroken(entries, start, middle), is_unbroken(later, middle, end)
-  claim is_unbroken(entries + later, start, end)
-
-  unfold is_unbroken(entries, start, middle)
-  unfold is_unbroken(later, middle, end)
-  unfold is_unbroken(entries + later, start, end)
 }

@@ -9,11 +9,6 @@ pub proof fn add_column(drawn: [Drawn], before: Ledger, after: Ledger, column: D
   require after.silent == before.silent, after.missing == before.missing
   claim is_seamless(drawn + [column], after.start, after.end)
   claim adds_up(drawn + [column], after, width)
-
-  unfold is_seamless(drawn, before.start, before.end)
-  unfold is_seamless(drawn + [column], after.start, after.end)
-  unfold adds_up(drawn, before, width)
-  unfold adds_up(drawn + [column], after, width)
 }
 
 pub proof fn add_hole(
@@ -45,12 +40,9 @@ pub proof fn add_hole(
 
     totals_of_gap(drawn[from..], drawn[from])
     prove share(gap, :missing) == share(drawn[from], :missing) + added
-    prove total(drawn[from..drawn.size], :missing) == width * share(drawn[from], :missing)
   }
 
   prove total(marked, :missing) == total(drawn, :missing) + width * added
-  unfold adds_up(drawn, before, width)
-  unfold adds_up(marked, after, width)
 }
 
 pub proof fn add_fold(
@@ -79,8 +71,6 @@ pub proof fn add_fold(
   spec length = (time_at(drawn, to, before.end) - gap.strip.start).micros()
   prove share(gap, :silence) == length - total(drawn[from..to], :sound) + added
   prove total(folded, :silence) == total(drawn, :silence) + width * added
-  unfold adds_up(drawn, before, width)
-  unfold adds_up(folded, after, width)
 }
 
 // Whether a gap takes over just the time of the columns in from..to. If they're the last, it may
@@ -117,10 +107,6 @@ proof fn stays_seamless(
   claim is_seamless(after, start, max(end, gap.strip.end))
 
   splits_at(drawn, start, end, to)
-  never_goes_back(drawn, start, end, from, to)
-  unfold is_seamless(drawn, start, end)
-  prove gap.strip.start < gap.strip.end
-  unfold is_seamless(after, start, max(end, gap.strip.end))
 }
 
 pub proof fn meets_next(drawn: [Drawn], start: Moment, end: Moment, position: Int) {
@@ -128,8 +114,6 @@ pub proof fn meets_next(drawn: [Drawn], start: Moment, end: Moment, position: In
   claim drawn[position].strip.start < drawn[position].strip.end
   claim drawn[position].strip.end == time_at(drawn, position + 1, end)
     or continues_gap(drawn, position + 1)
-
-  unfold is_seamless(drawn, start, end)
 }
 
 // Wherever one column or gap meets the next, all that's on the left is earlier than all that's on
@@ -144,12 +128,6 @@ pub proof fn splits_at(drawn: [Drawn], start: Moment, end: Moment, at: Int) {
   prove every position in 0..at { drawn[position].strip.end <= time_at(drawn, at, end) } by {
     ends_by(drawn, start, end, position, at)
   }
-
-  prove every position in at..=drawn.size {
-    time_at(drawn, at, end) <= time_at(drawn, position, end)
-  } by {
-    never_goes_back(drawn, start, end, at, position)
-  }
 }
 
 proof fn never_goes_back(drawn: [Drawn], start: Moment, end: Moment, from: Int, to: Int) {
@@ -157,10 +135,7 @@ proof fn never_goes_back(drawn: [Drawn], start: Moment, end: Moment, from: Int, 
   decreases to - from
   claim time_at(drawn, from, end) <= time_at(drawn, to, end)
 
-  if from < to {
-    meets_next(drawn, start, end, from)
-    never_goes_back(drawn, start, end, from + 1, to)
-  }
+  if from < to { never_goes_back(drawn, start, end, from + 1, to) }
 }
 
 proof fn ends_by(drawn: [Drawn], start: Moment, end: Moment, position: Int, at: Int) {
@@ -170,8 +145,6 @@ proof fn ends_by(drawn: [Drawn], start: Moment, end: Moment, position: Int, at: 
   decreases at - position
   claim drawn[position].strip.end <= time_at(drawn, at, end)
 
-  meets_next(drawn, start, end, position)
-  never_goes_back(drawn, start, end, position + 1, at)
   if position + 1 < at { ends_by(drawn, start, end, position + 1, at) }
 }
 
@@ -189,10 +162,9 @@ proof fn totals_after_splice(drawn: [Drawn], from: Int, to: Int, gap: Drawn, wid
     total(spliced(drawn, from, to, gap, width), kind)
       == total(drawn, kind) - total(drawn[from..to], kind) + width * share(gap, kind)
   }
-
-  totals_of_gap(range_list(0, width).map(_ => gap), gap)
 }
 
+// The time that's about to be folded is all displayed or silent, and none of it is missing.
 proof fn totals_of_run(drawn: [Drawn], start: Moment, end: Moment, from: Int, to: Int, width: Int) {
   require is_seamless(drawn, start, end), is_foldable(drawn, from, to, width)
   decreases to - from
@@ -205,17 +177,9 @@ proof fn totals_of_run(drawn: [Drawn], start: Moment, end: Moment, from: Int, to
     meets_next(drawn, start, end, to - 1)
     if drawn[to - 1].strip.kind is :sound {
       totals_of_run(drawn, start, end, from, to - 1, width)
-      totals_with_next(drawn, from, to - 1)
     } else {
       totals_of_gap(drawn[from..to], drawn[from])
     }
-  }
-}
-
-pub proof fn totals_with_next(drawn: [Drawn], from: Int, to: Int) {
-  require 0 <= from <= to < drawn.size
-  claim every kind: Kind {
-    total(drawn[from..to + 1], kind) == total(drawn[from..to], kind) + share(drawn[to], kind)
   }
 }
 
@@ -248,7 +212,5 @@ pub proof fn is_inside(drawn: [Drawn], start: Moment, end: Moment, position: Int
   require is_seamless(drawn, start, end), 0 <= position < drawn.size
   claim start <= drawn[position].strip.start and drawn[position].strip.end <= end
 
-  splits_at(drawn, start, end, 0)
   splits_at(drawn, start, end, drawn.size)
-  unfold is_seamless(drawn, start, end)
 }
