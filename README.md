@@ -58,15 +58,25 @@ Work out each batch's times from its sample count, and not from a clock that jit
 A twelve-hour night at 384 kHz, which is 65 million columns of 236 bins, takes about a second in batches of 1,500 columns, and 5 MB of memory. Converting it from decibels adds 3 seconds. It would take 15 seconds if it were all loud, and 22 if it came a column at a time. Drawing 1920 by 256 pixels takes 0.2 ms. bench/main.stet measures the times.
 
 ## What's proved
-- A column that goes straight into a fold is below the threshold in every bin, and no pixel of a folded silence ever reaches the threshold.
-- Every bin belongs to some row, and a painted pixel is exactly the strongest of its row's bins. Merging columns keeps exactly the strongest level too.
-- The ledger's displayed, silent and missing time add up to the elapsed time, to the microsecond. Skipped time is all counted as missing, and recorded time never is.
-- Wrapping, or putting in a gap, leaves every other column that the buffer holds as it was.
-- `push` refuses input exactly when it isn't whole columns, gives them under a microsecond each, or starts before the picture's end. A refusal changes nothing.
+These hold for any settings and any run of calls that return. They compare the picture with all that it was given, and cover pixel columns that have since scrolled away.
+
+- **Calls.** A column with any level at or above the threshold has exactly one pixel column, with its own start and end. A folded silence covers only columns that are below the threshold in every bin.
+- **Peaks.** Every bin belongs to some row. Outside a hole, each pixel is exactly the strongest level that was recorded in its row's bins and its column's time, in a folded silence too.
+- **Time.** The pixel columns run from the ledger's start to its end, and each column or gap begins where the one before it ends. The ledger's displayed, silent and missing time are the totals of those three kinds, and add up to the elapsed time, to the microsecond.
+- **Missing data.** All skipped time is in a gap that's marked as missing, and no recorded time is. Holes that follow each other make one gap.
+- **Scrolling.** The buffer holds every position from `first()` to `end()`, even just after a fold, and `strip` and `column` return what was put there. Columns before `settled_end()` never change.
+- **Clicks.** `locate` never panics, and finds something exactly when the pixel is in the window and the history. It gives that column's kind and times, that row's frequencies, and the strongest level that was recorded there, or no level in a hole.
+- **Ticks.** Each is on a column at full width, and gives a time inside it. They're in order, and at least `spacing` apart.
+- **Refusals.** `push` refuses input exactly when it isn't whole columns, gives them under a microsecond each, or starts before the picture's end. `mark_missing` refuses only a time before that end, and `convert` only a NaN. Each always does so, and a refusal changes nothing.
+
+The claims are below `Picture` in batview.stet, on the functions that are named here, and in promises.stet.
 
 ## What's only tested
-- The layout: that each call gets its own column with the right times, which columns each gap merges, and that the ledger's totals match the columns and gaps. These are compared with a plain version on random recordings, and a script finds every call of a whole night.
-- That rows are spaced logarithmically, and get the bins that overlap them.
-- Clicks, ticks, drawing and the conversion from decibels.
+- **Which quiet columns are folded:** that a silence folds once it's longer than `fold_after`, and keeps its margins. So it's also only tested that the picture doesn't depend on how columns were cut into batches. Random recordings are compared with a plain version, and with other cuts of themselves.
+- **Frequencies in hertz:** that rows are spaced logarithmically and get the bins that overlap them, and `row_of`. The proofs know a row only by its bins.
+- **Which ticks there are,** against a plain version, and that their times are round.
+- **The drawn image:** `draw`, the ruler with its labels, and the colors that tell a hole from a silence. The proofs stop at levels and kinds.
+- **The level** that an energy in decibels gets, and where `latest` puts its window.
+- **That valid input never makes `push`, `ticks` or drawing panic.** Indexes, sizes and sums that aren't proved safe are checked at run time. A script runs a whole night, and finds every call again.
 
-Indexes, sizes and sums that aren't proved safe are checked at run time. A caller's mistake, such as an image buffer of the wrong size, panics.
+A caller's mistake, such as an image buffer of the wrong size, panics.
