@@ -92,6 +92,13 @@ test "of two gaps that are close together, the longer gets the tick" {
   expect ticks_of(picture.view(0, 11), 10) == [(9, 510)]
 }
 
+test "a silence and a hole that touch count as one jump, in either order" {
+  var picture = Picture.new(Settings { ..tiny, margin: 0 }, ms(0))
+  jump = each(".".repeat(500) + " ", " ".repeat(494) + ".".repeat(7))
+  play(edit picture, "#" + jump + "#" + ".".repeat(9) + "#")
+  expect ticks_of(picture.view(0, 9), 10) == [(5, 502)]
+}
+
 test "a window with nothing at full width has no ticks" {
   picture = played(each("", "   "))
   expect picture.latest(10).ticks(1).is_empty()
