@@ -19,6 +19,17 @@ table score_of(note: Note) -> Text {
 // Returns what's at x, even if that's outside the window.
 fn spot_at(view: View, x: Int) -> Spot? { view.picture.view(view.left + x, 1).locate(0, 0) }
 
+// Returns the time that a reader has reached on coming to x. That's the end of the last column at
+// full width, or if the history has none before x, the history's start.
+fn time_reached(view: View, x: Int) -> Moment {
+  var reached = view.picture.strip(view.picture.first()).start
+  for earlier in view.picture.first() - view.left..x {
+    if spot_at(view, earlier) is some(spot) and spot.kind is :sound { reached = spot.end }
+  }
+
+  reached
+}
+
 // Returns each tick that a window could have, with the strongest claim to a place first. Every
 // column here lasts a millisecond.
 fn candidates(view: View, spacing: Int) -> List<Tick> {
@@ -29,10 +40,8 @@ fn candidates(view: View, spacing: Int) -> List<Tick> {
     if spot.kind is not :sound { continue }
 
     resumption = Tick { x, time: spot.start, is_resumption: true }
-    if spot.start == view.picture.ledger.start { jumps.push((0, resumption)) }
-    if spot_at(view, x - 1) is some(gap) and gap.kind is not :sound {
-      jumps.push(((gap.end - gap.start).ms(), resumption))
-    }
+    jump = (spot.start - time_reached(view, x)).ms()
+    if jump > 0 or spot.start == view.picture.ledger.start { jumps.push((jump, resumption)) }
 
     if spot.start.ms() % step == 0 {
       round_times.push(Tick { ..resumption, is_resumption: false })
@@ -65,6 +74,34 @@ test "ticks agree with the plain version as the picture scrolls" (
     for left in [picture.end() - back, picture.first()] {
       view = picture.view(left, width)
       expect view.ticks(spacing) == plain_ticks(view, spacing)
+    }
+  }
+}
+
+// This looks for the harm itself, and knows only the times of the columns at full width.
+test "no tick is lost to one where less time was skipped" (
+  notes: List<Note>,
+  margin: Margin,
+  spacing: Small,
+) {
+  score = notes.map(note => score_of(note)).join("")
+  width = tiny.gap_width * score.size + 1  // Nothing scrolls away.
+  var picture = Picture.new(Settings { ..tiny, history: width, margin: u32(margin) }, ms(0))
+  play(edit picture, score)
+  view = picture.view(0, width)
+
+  var skipped = List.filled(view.width, 0s), reached = ms(0)
+  for x in 0..picture.end() {
+    strip = picture.strip(x)
+    if strip.kind is not :sound { continue }
+    skipped[x] = strip.start - reached
+    reached = strip.end
+  }
+
+  ticks = view.ticks(spacing)
+  for x, time in skipped {
+    if time > 0s {
+      expect ticks.any(tick => (tick.x - x).abs() < spacing and skipped[tick.x] >= time)
     }
   }
 }
