@@ -21,6 +21,6 @@
 - The times of columns inside a batch are rounded down to a microsecond.
 - Settings are refused if the band doesn't rise from above 0 Hz, or if a fold could make a silence wider.
 - Decibels outside the range take level 0 or 255. A NaN is refused.
-- Ticks go first where time resumes, longest gap first, and then at round times where there's room. None is inside a gap. Once a gap has wholly scrolled out of the history, the time after it no longer counts as resuming.
+- Ticks go first where time resumes, longest jump first, and then at round times where there's room. None is inside a gap. Gaps that touch make one jump, and a gap that has wholly scrolled out of the history no longer counts.
 - The ruler's labels are cut to the millisecond, and one that would run off the right edge is left out.
 - A window is blank where it reaches past the history, and a click there finds nothing.

@@ -66,12 +66,13 @@ fn View.resumptions(self) -> List<Tick> {
   jumps.map(((_, tick)) => tick)
 }
 
-// Returns the length of the gap that ends at a position, or 0 for the start of the recording.
+// Returns the time that's skipped just before a position, or 0 for the start of the recording. With
+// no margin, that may be several gaps, since a silence can touch a hole.
 fn View.jump_before(self, position: Int) -> Duration? {
-  if position == 0 { return 0s }
-  if position == @picture.first() { return none }
-  before = @picture.strip(position - 1)
-  if before.kind is :sound { none } else { before.end - before.start }
+  var from = position
+  while from > @picture.first() and @picture.strip(from - 1).kind is not :sound { from -= 1 }
+  if from == position and position > 0 { return none }
+  @picture.strip(position).start - @picture.strip(from).start
 }
 
 fn View.round_times(self, spacing: Count) -> List<Tick> {
