@@ -256,6 +256,7 @@ pub fn Picture.push(edit self, start: Moment, end: Moment, levels: [u8]) fails B
       and (end - start).micros() >= count)
 
   claim if fails { identical(self, old self) }
+  claim if fails :overlaps(reached) { reached == @ledger.end }
 
   claim if succeeds {
     @recorded
@@ -300,6 +301,7 @@ pub fn Picture.push(edit self, start: Moment, end: Moment, levels: [u8]) fails B
 pub fn Picture.mark_missing(edit self, until: Moment) fails BadInput {
   claim fails == (until < old @ledger.end)
   claim if fails { identical(self, old self) }
+  claim if fails :overlaps(reached) { reached == @ledger.end }
   claim if succeeds {
     @recorded == old @recorded + recording.hole(old @ledger.end, until)
   }

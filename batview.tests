@@ -64,8 +64,8 @@ test "input that's refused changes nothing" {
   expect picture.push(ms(9), ms(9), [1, 2, 3]) fails :too_brief
   expect picture.push(ms(9), ms(8), [1, 2, 3]) fails :too_brief
   expect picture.push(ms(9), ms(9) + 1us, [1, 2, 3, 4, 5, 6]) fails :too_brief
-  expect picture.push(ms(4), ms(10), [1, 2, 3]) fails :overlaps(_)
-  expect picture.mark_missing(ms(4)) fails :overlaps(_)
+  expect picture.push(ms(4), ms(10), [1, 2, 3]) fails :overlaps(end) and end == ms(5)
+  expect picture.mark_missing(ms(4)) fails :overlaps(end) and end == ms(5)
 
   // A Picture has no ==, since its ring has a field for proofs.
   expect (picture.settings, picture.ledger, picture.scale, picture.silence)
