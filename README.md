@@ -40,9 +40,11 @@ demo/main.stet is a longer program, which starts from decibels and saves its pic
 | `picture.latest(width)`, `picture.view(left, width)` | Returns a window on the newest pixel columns, or on earlier ones. Positions run from `first()` to `end()`. |
 | `view.draw(edit rgba)`, `view.draw_ruler(edit rgba, utc_offset)` | Draws the picture, or the ruler of `ruler_height` rows that goes below it. |
 | `view.locate(x, y)` | Returns the times, frequencies and level that a pixel covers. |
-| `view.ticks(spacing)`, `picture.row_of(hz)`, `picture.column(position)`, `picture.strip(position)` | Give ticks, rows, raw levels and times, if you draw for yourself. Columns before `settled_end()` are final. |
+| `view.ticks(spacing)`, `picture.row_of(hz)`, `picture.column(position)`, `picture.strip(position)` | Give ticks, rows, raw levels and times, if you draw for yourself. A hole's levels are all 0, so check the strip's kind. Columns before `settled_end()` are final. |
 
 Work out each batch's times from its sample count, and not from a clock that jitters. A batch that starts a microsecond late leaves a mark, and one that starts early is refused.
+
+Only the newest `history` pixel columns can be viewed, and older ones go without warning. The default can be filled by six seconds of steady calling. To keep a whole night, raise it, or save the columns up to `settled_end()` after each batch. For that, `history` has to hold a batch, `fold_after` and a gap together.
 
 | Setting | Default | Meaning |
 |-|-|-|
@@ -50,12 +52,12 @@ Work out each batch's times from its sample count, and not from a clock that jit
 | `threshold` | | A column is quiet if all its levels are below this. |
 | `height` | 256 | Rows of pixels. |
 | `history` | 8192 | How many of the newest pixel columns can be viewed. Each takes `height` + 24 bytes. |
-| `fold_after` | 200 | A silence is folded once it has more columns than this. |
+| `fold_after` | 200 | A silence is folded once it has more columns than this. Each takes as much memory as one of `history`. |
 | `margin` | 8 | Quiet columns that stay at full width on each side of a folded silence. |
 | `gap_width` | 4 | Pixel columns for each gap. |
 
 ## Speed
-A twelve-hour night at 384 kHz, which is 65 million columns of 236 bins, takes about a second in batches of 1,500 columns, and 5 MB of memory. Converting it from decibels adds 3 seconds. It would take 15 seconds if it were all loud, and 22 if it came a column at a time. Drawing 1920 by 256 pixels takes 0.2 ms. bench/main.stet measures the times.
+A twelve-hour night at 384 kHz, which is 65 million columns of 236 bins, takes about a second in batches of 1,500 columns, and 5 MB of memory. Converting it from decibels adds 3 seconds. It would take 15 seconds if it were all loud, and 22 if it came a column at a time. Each `push` during a folded silence rewrites the last margin, so give a wide margin large batches: a column at a time, a margin of 750 takes about 15 times as long as the default. Drawing 1920 by 256 pixels takes 0.2 ms. bench/main.stet measures the times.
 
 ## What's proved
 These hold for any settings and any run of calls that return. They compare the picture with all that it was given, and cover pixel columns that have since scrolled away.
@@ -67,16 +69,17 @@ These hold for any settings and any run of calls that return. They compare the p
 - **Scrolling.** The buffer holds every position from `first()` to `end()`, even just after a fold, and `strip` and `column` return what was put there. Columns before `settled_end()` never change.
 - **Clicks.** `locate` never panics, and finds something exactly when the pixel is in the window and the history. It gives that column's kind and times, that row's frequencies, and the strongest level that was recorded there, or no level in a hole.
 - **Ticks.** Each is on a column at full width, and gives a time inside it. They're in order, and at least `spacing` apart.
-- **Refusals.** `push` refuses input exactly when it isn't whole columns, gives them under a microsecond each, or starts before the picture's end. `mark_missing` refuses only a time before that end, and `convert` only a NaN. Each always does so, and a refusal changes nothing.
+- **Refusals.** `push` refuses input exactly when it isn't whole columns, gives them under a microsecond each, or starts before the picture's end. `mark_missing` refuses exactly a time before that end, and `convert` exactly a NaN. A refusal changes nothing, and one for an overlap gives the picture's end.
 
 The claims are below `Picture` in batview.stet, on the functions that are named here, and in promises.stet.
 
 ## What's only tested
-- **Which quiet columns are folded:** that a silence folds once it's longer than `fold_after`, and keeps its margins. So it's also only tested that the picture doesn't depend on how columns were cut into batches. Random recordings are compared with a plain version, and with other cuts of themselves.
+- **Which quiet columns are folded:** that a silence folds once it's longer than `fold_after`, and keeps its margins. So it's also only tested that the picture doesn't depend on how columns were cut into batches. Random recordings are compared with a plain version, and with other cuts of themselves at whole milliseconds.
 - **Frequencies in hertz:** that rows are spaced logarithmically and get the bins that overlap them, and `row_of`. The proofs know a row only by its bins.
 - **Which ticks there are,** against a plain version, and that their times are round.
 - **The drawn image:** `draw`, the ruler with its labels, and the colors that tell a hole from a silence. The proofs stop at levels and kinds.
 - **The level** that an energy in decibels gets, and where `latest` puts its window.
-- **That valid input never makes `push`, `ticks` or drawing panic.** Indexes, sizes and sums that aren't proved safe are checked at run time. A script runs a whole night, and finds every call again.
+- **Which reason a refusal gives.**
+- **That `push`, `mark_missing`, `convert`, `ticks` and drawing don't panic,** on valid input or on input that they should refuse. Indexes, sizes and sums that aren't proved safe are checked at run time. A script runs a whole night, and finds every call again.
 
 A caller's mistake, such as an image buffer of the wrong size, panics.

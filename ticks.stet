@@ -95,7 +95,8 @@ fn View.sound_at(self, x: Int) -> Strip? {
 }
 
 // Returns a round step that takes up at least `spacing` of this window's average columns, or none
-// if it has no columns at full width.
+// if it has no columns at full width. The average is rounded down to a microsecond, so a step can
+// fall just short, and then only some of its ticks find room.
 fn View.round_step(self, spacing: Count) -> Duration? {
   var total = 0s, count = 0
   for x in 0..@width {
