@@ -8,6 +8,7 @@ part promises
 import ./batch { Batch }
 import ./decibels
 import ./ledger
+import ./passes { PassList }
 import ./peaks
 import ./recording { Entry, Scene, is_below }
 import ./ring { Drawn, Ring }
@@ -21,6 +22,7 @@ pub type DecibelRange = decibels.DecibelRange
 pub type Kind = ring.Kind
 pub type Ledger = ledger.Ledger
 pub type NotANumber = decibels.NotANumber
+pub type Pass = passes.Pass
 pub type Row = scale.Row
 pub type Spot = view.Spot
 pub type Strip = ring.Strip
@@ -37,15 +39,17 @@ pub data Settings {
   fold_after: Count = 200,  // the most quiet columns in a row that are left at full width
   margin: u32 = 8,  // quiet columns that stay at full width on each side of a folded silence
   gap_width: Count = 4,  // pixel columns for each gap
+  pause: Duration = 1s,  // This much time with no loud column ends a pass.
 }
 
-pub type BadSettings = bad_band | folds_too_soon
+pub type BadSettings = bad_band | folds_too_soon | bad_pause
 
 BadSettings is Shown {
   fn text(self) -> Text {
     match self {
       :bad_band => "the band has to rise from above 0 Hz to a finite frequency"
       :folds_too_soon => "fold_after has to be at least gap_width plus two margins"
+      :bad_pause => "the pause has to be above zero"
     }
   }
 }
@@ -74,6 +78,7 @@ pub type Picture {
   scale: Scale,
   ring: Ring,
   silence: Silence,
+  pass_list: PassList,
   canvas: List<u8>,     // the pixel column that's being painted
   bin_peaks: List<u8>,  // the strongest level of each bin, in the columns that are being folded
 
@@ -167,7 +172,8 @@ data Silence { position: Size, size: Int = 0 }
 pub fn Picture.new(settings: Settings, start: Moment) -> Picture fails BadSettings {
   claim succeeds
     == (settings.band.is_valid()
-      and settings.fold_after >= settings.gap_width + 2 * settings.margin)
+      and settings.fold_after >= settings.gap_width + 2 * settings.margin
+      and settings.pause > 0s)
   claim if succeeds {
     identical(result.settings, settings)
       and result.recorded.size == 0
@@ -179,6 +185,7 @@ pub fn Picture.new(settings: Settings, start: Moment) -> Picture fails BadSettin
 
   // Otherwise a fold could make a silence wider.
   if settings.fold_after < settings.gap_width + 2 * Int(settings.margin) { fail :folds_too_soon }
+  if settings.pause <= 0s { fail :bad_pause }
 
   // A silence is shown at full width until it's long enough to fold, and then the picture shrinks.
   // The spare columns keep the history that comes back into view.
@@ -189,6 +196,7 @@ pub fn Picture.new(settings: Settings, start: Moment) -> Picture fails BadSettin
     scale: Scale.new(settings.band, settings.height),
     ring: Ring.new(capacity, settings.height),
     silence: Silence { position: 0 },
+    pass_list: PassList.new(settings.pause),
     canvas: List.filled(settings.height, u8(0)),
     bin_peaks: List.filled(settings.band.bin_count, u8(0)),
   }
@@ -237,6 +245,9 @@ pub fn Picture.rows(self) -> [Row] { @scale.rows }
 
 // Returns the y at which a frequency is shown, or none if it's outside the band.
 pub fn Picture.row_of(self, hz: F64) -> Int? { @scale.row_of(hz) }
+
+// Returns all of the night's passes in order, including those that have scrolled away.
+pub fn Picture.passes(self) -> [Pass] { @pass_list.all }
 
 // Returns a window whose left edge is at the given position.
 pub fn Picture.view(self, left: Int, width: Count) -> View { View { picture: self, left, width } }
@@ -318,6 +329,7 @@ pub fn Picture.mark_missing(edit self, until: Moment) fails BadInput {
   @canvas.fill(0)
   @ring.splice(position, @ring.end, strip, @canvas, @settings.gap_width)
   @ledger.advance(:missing, until)
+  @pass_list.add_hole(until)
   @silence = Silence { position: @ring.end }
 
   @recorded = proof_only(@recorded + recording.hole(old @ledger.end, until))
@@ -344,17 +356,26 @@ fn Picture.display_column(edit self, batch: Batch, index: Int, is_call: Bool = f
   claim @ledger.missing == old @ledger.missing and @ledger.start == old @ledger.start
 
   end = batch.time_of(index + 1)
-  @scale.paint(batch.columns(index, index + 1), edit @canvas)
+  levels = batch.columns(index, index + 1)
+  @scale.paint(levels, edit @canvas)
   strip = Strip { kind: :sound, start: @ledger.end, end }
   @ring.push(strip, @canvas)
   @ledger.advance(:sound, end)
-  if is_call { @silence = Silence { position: @ring.end } } else { @silence.size += 1 }
+  if is_call {
+    @silence = Silence { position: @ring.end }
+    @pass_list.add_loud(
+      passes.of_column(strip, @ring.end - 1, levels, @settings.band, @settings.threshold)
+    )
+  } else {
+    @silence.size += 1
+    @pass_list.add_quiet(end)
+  }
 
   @recorded = proof_only(@recorded + [batch.entries()[index]])
   proof {
     spec column = Drawn { strip, pixels: @canvas }
     batch.entry_at(index)
-    recording.paints(@canvas, batch.columns(index, index + 1), @scale.rows)
+    recording.paints(@canvas, levels, @scale.rows)
     recording.add_column((old self).scene(), column, batch.entries()[index])
     timeline.add_column(old @ring.drawn, old @ledger, @ledger, column, @settings.gap_width)
   }
@@ -435,7 +456,11 @@ fn Picture.fold(edit self, batch: Batch, from: Int, to: Int, kept: Int = 0) {
   end = if from < to { batch.time_of(to) } else { @time_at(gap_to) }
 
   @paint_peaks(batch, from, to)
-  if from < to { @ledger.advance(:silence, end) }
+  if from < to {
+    @ledger.advance(:silence, end)
+    @pass_list.add_quiet(end)
+  }
+
   proof batch.is_in_order(from, to)
   proof batch.has_no_break(from, to)
 

@@ -70,6 +70,7 @@ test "input that's refused changes nothing" {
   // A Picture has no ==, since its ring has a field for proofs.
   expect (picture.settings, picture.ledger, picture.scale, picture.silence)
     == (before.settings, before.ledger, before.scale, before.silence)
+  expect picture.pass_list == before.pass_list
   expect picture.canvas == before.canvas and picture.bin_peaks == before.bin_peaks
   expect picture.ring.first == 0 and picture.end() == 1
   expect picture.strip(0) == before.strip(0) and picture.column(0) == before.column(0)
@@ -135,10 +136,12 @@ test "a refusal says what's wrong" {
   expect "{BadInput.overlaps(ms(5))}" == "the picture already reaches 1970-01-01T00:00:00.005Z"
   expect "{BadSettings.folds_too_soon}"
     == "fold_after has to be at least gap_width plus two margins"
+  expect "{BadSettings.bad_pause}" == "the pause has to be above zero"
 }
 
 test "the default settings are those in the README" {
   defaults = Settings { band: tiny.band, threshold: 100 }
   expect defaults
     == Settings { ..defaults, height: 256, history: 8192, fold_after: 200, margin: 8, gap_width: 4 }
+  expect defaults.pause == 1s
 }

@@ -13,6 +13,21 @@ pub simd fn quiet_prefix(levels: [u8], threshold: u8) -> Size {
   levels.size
 }
 
+// Returns the first and last bins of a loud column that reach the threshold, and the first that has
+// its strongest level.
+pub simd fn loud_bins(levels: [u8], threshold: u8) -> (Int, Int, Int) {
+  require levels.size < 1 << 31
+
+  // These loops never stop early, which lets them use vectors.
+  var peak = u8(0), last = u32(0)
+  for level in levels { peak = max(peak, level) }
+  for i, level in levels {
+    last = max(last, if level >= threshold { u32(i) } else { 0 })
+  }
+
+  (quiet_prefix(levels, threshold), Int(last), quiet_prefix(levels, peak))
+}
+
 // Raises each peak to the strongest level at its index in any of the columns, which lie end to end.
 pub simd fn hold(edit peaks: [u8], columns: [u8]) {
   require peaks.size > 0, columns.size % peaks.size == 0

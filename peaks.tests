@@ -26,3 +26,15 @@ test "each peak is the strongest level at its index" {
     expect peaks[i] == strongest
   }
 }
+
+test "a loud column's bins are found wherever they are in a vector" (seed: u32, threshold: u8) {
+  var rng = random.new(seed)
+  var levels = List.filled_by(1 + rng.below(300), _ => u8(rng.below(max(threshold, 1))))
+  for _ in 0..=rng.below(3) {
+    levels[rng.below(levels.size)] = if rng.chance(0.5) { threshold } else { 255 }
+  }
+
+  loud = List.filled_by(levels.size, bin => bin).filter(bin => levels[bin] >= threshold)
+  strongest = try levels.find(try levels.max())
+  expect loud_bins(levels, threshold) == (loud[0], loud[loud.size - 1], strongest)
+}

@@ -26,8 +26,17 @@ pub fn Band.is_valid(self) -> Bool {
 }
 
 // Returns the frequency at which a bin begins.
-fn Band.bin_floor(self, bin: Int) -> F64 {
+internal fn Band.bin_floor(self, bin: Int) -> F64 {
   @low_hz + (@high_hz - @low_hz) / F64(@bin_count) * F64(bin)
+}
+
+// Returns the frequency at which a bin ends. For the last, rounding could miss the band's own end.
+internal fn Band.bin_ceiling(self, bin: Int) -> F64 {
+  if bin == @bin_count - 1 { @high_hz } else { @bin_floor(bin + 1) }
+}
+
+internal fn Band.bin_middle(self, bin: Int) -> F64 {
+  @bin_floor(bin) + (@bin_ceiling(bin) - @bin_floor(bin)) / 2.0
 }
 
 // A row of pixels. It covers every bin that overlaps its frequencies, however slightly.

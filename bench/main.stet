@@ -34,6 +34,8 @@ fn main() {
   time_pushes("quiet, too large for the cache", edit picture, quiet.repeat(1000), batch_size, 10)
   time_pushes("quiet, one at a time", edit picture, quiet, 1, 1000)
   time_pushes("all loud", edit picture, rng.bytes(quiet.size), batch_size, 1000)
+  narrow = List.filled_by(quiet.size, i => if i % bin_count == 40 { u8(200) } else { quiet[i] })
+  time_pushes("all loud, in one bin", edit picture, narrow, batch_size, 1000)
 
   range = DecibelRange { floor_db: -90.0, ceiling_db: -20.0 }
   decibels = quiet.map(level => -F32(level))

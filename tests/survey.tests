@@ -1,0 +1,136 @@
+// Worked examples of a survey's passes. Times are in milliseconds, and a column lasts 100.
+import batview { Band, Pass, Picture, Settings }
+
+import ../helpers { ms }
+
+const usual = Settings {
+  band: Band { low_hz: 20e3, high_hz: 60e3, bin_count: 4 },
+  threshold: 100,
+  height: 4,
+  history: 100,
+  fold_after: 4,
+  margin: 1,
+  gap_width: 2,
+}
+
+// A column that isn't all 0.
+data Call { at: Int, levels: [u8; 4] = [0, 0, 150, 0] }
+
+fn loud(times: [Int]) -> List<Call> { times.map(at => Call { at }) }
+
+fn record(edit picture: Picture, from: Int, to: Int, calls: [Call] = []) {
+  var levels = List<u8>()
+  for at in from..to by 100 {
+    levels.extend(calls.first_where(call => call.at == at)?.levels else [0, 0, 0, 0])
+  }
+
+  picture.push(ms(from), ms(to), levels)
+}
+
+fn recording(to: Int, calls: [Call], settings: Settings = usual) -> Picture {
+  var picture = Picture.new(settings, ms(0))
+  record(edit picture, 0, to, calls)
+  picture
+}
+
+// One pass, whose strongest level is in two bins.
+fn one_pass() -> Picture {
+  recording(5000, [
+    Call { at: 2000, levels: [0, 99, 120, 200] },
+    Call { at: 2100, levels: [0, 0, 200, 0] },
+    Call { at: 2800, levels: [0, 100, 0, 0] },
+  ])
+}
+
+// Three passes and two holes.
+fn broken_night(history: Int = 100, is_singly: Bool = false) -> Picture {
+  var picture = Picture.new(Settings { ..usual, history }, ms(0))
+  for (from, to) in [(0, 2100), (2400, 6000), (8000, 11_000)] {
+    step = if is_singly { 100 } else { to - from }
+    for at in from..to by step {
+      record(edit picture, at, at + step, loud([2000, 2400, 4900, 8900]))
+    }
+  }
+
+  picture
+}
+
+// Returns each pass's start, end and number of pulses.
+fn outline(picture: Picture) -> List<(Int, Int, Int)> {
+  picture.passes().map(pass => (pass.start.ms(), pass.end.ms(), pass.pulse_count))
+}
+
+// Returns whether each pass is open, and whether it's interrupted.
+fn states(picture: Picture) -> List<(Bool, Bool)> {
+  picture.passes().map(pass => (pass.is_open, pass.is_interrupted))
+}
+
+test "a pass gives its times, positions, pulses, range and strongest level" {
+  expect one_pass().passes() == [
+    Pass {
+      start: ms(2000),
+      end: ms(2900),
+      first_position: 4,
+      last_position: 10,
+      pulse_count: 2,
+      low_hz: 30e3,
+      high_hz: 60e3,
+      peak_level: 200,
+      peak_hz: 45e3,
+      is_interrupted: false,
+      is_open: false,
+    },
+  ]
+}
+
+test "a whole pause begins a new pass, and a microsecond less doesn't" {
+  calls = loud([0, 1000, 2100])
+  picture = recording(5000, calls)
+  expect outline(picture) == [(0, 1100, 2), (2100, 2200, 1)]
+  expect states(picture) == [(false, false), (false, false)]
+  expect outline(recording(5000, calls, Settings { ..usual, pause: 1s + 1us })) == [(0, 2200, 3)]
+}
+
+test "a pause has to be above zero" {
+  expect Picture.new(Settings { ..usual, pause: each(0s, -1us) }, ms(0)) fails :bad_pause
+  expect Picture.new(Settings { ..usual, pause: 1us }, ms(0)) succeeds
+}
+
+test "a pass is open until a pause has gone by, whether that's quiet or missing" {
+  var quiet = recording(1000, loud([0])), stopped = copy quiet
+  expect states(quiet) == [(true, false)]
+  record(edit quiet, 1000, 1100)
+  expect states(quiet) == [(false, false)]
+  stopped.mark_missing(ms(1100))
+  expect states(stopped) == [(false, true)]
+}
+
+test "missing time in or near a pass interrupts it, whatever the history and the batches" {
+  picture = broken_night(each(100, 2), each(false, true))
+  expect outline(picture) == [(2000, 2500, 2), (4900, 5000, 1), (8900, 9000, 1)]
+  expect states(picture) == [(false, true), (false, false), (false, true)]
+  expect picture.passes().map(pass => (pass.first_position, pass.last_position))
+    == [(4, 7), (12, 12), (23, 23)]
+  expect picture.passes() == broken_night().passes()
+}
+
+test "a late first batch interrupts a pass, unless that starts a whole pause later" {
+  at = each(1400, 1500)
+  var picture = Picture.new(usual, ms(0))
+  record(edit picture, 500, 3000, loud([at]))
+  expect states(picture) == [(false, at == 1400)]
+}
+
+test "a pass that reaches the last bin ends exactly where the band does" {
+  band = Band { low_hz: 0.1, high_hz: 0.9, bin_count: 11 }
+  var picture = Picture.new(Settings { ..usual, band, threshold: 0 }, ms(0))
+  picture.push(ms(0), ms(1), List.filled(11, u8(0)))
+  expect picture.passes().map(pass => (pass.low_hz, pass.high_hz)) == [(0.1, 0.9)]
+}
+
+test "a pass at the latest possible time is open, however long the pause" {
+  latest = try Moment.checked_from_micros(1 << 59)
+  var picture = Picture.new(Settings { ..usual, pause: each(1us, 1us * (1 << 60)) }, latest - 2us)
+  picture.push(latest - 2us, latest, List.filled(8, u8(200)))
+  expect states(picture) == [(true, false)]
+}
