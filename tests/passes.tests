@@ -1,0 +1,145 @@
+// Compares a picture's passes with a plain version, which keeps the whole recording and works them
+// out afresh. Times are in microseconds, and so short that they often differ by exactly one pause.
+import random
+
+import batview { Band, Pass, Picture, Settings }
+
+type Small = Int where 1 <= it <= 30
+
+const band = Band { low_hz: 1000.0, high_hz: 6000.0, bin_count: 5 }
+const threshold = u8(100)
+
+fn us(count: Int) -> Moment { Moment.epoch() + count * 1us }
+
+data Column { start: Int, end: Int, levels: List<u8> }
+
+fn Column.is_loud(self) -> Bool { @levels.any(level => level >= threshold) }
+
+// All that a picture was given. A time is missing if no column covers it.
+data Night { start: Int, end: Int, columns: List<Column> = [] }
+
+fn Night.missing_times(self) -> List<Int> {
+  var is_missing = List.filled(@end - @start, true)
+  for column in @columns {
+    is_missing[column.start - @start..column.end - @start].fill(false)
+  }
+
+  List.filled_by(is_missing.size, i => @start + i).filter(time => is_missing[time - @start])
+}
+
+// The positions are left at 0, since this knows nothing of the layout.
+fn Night.passes(self, pause: Int) -> List<Pass> {
+  var groups = List<List<Column>>(), latest_end = 0
+  for column in @columns.filter(column => column.is_loud()) {
+    if groups.is_empty() or column.start - latest_end >= pause { groups.push([]) }
+    groups[groups.size - 1].push(column)
+    latest_end = column.end
+  }
+
+  missing = @missing_times()
+  groups.map(group => {
+    start = group[0].start
+    end = group[group.size - 1].end
+    peak_level = group.flat_map(column => column.levels).max() else 0
+    bins = [0, 1, 2, 3, 4].filter(bin => group.any(column => column.levels[bin] >= threshold))
+    peak_bins = bins.filter(bin => group.any(column => column.levels[bin] == peak_level))
+    Pass {
+      start: us(start),
+      end: us(end),
+      first_position: 0,
+      last_position: 0,
+      pulse_count: group.count(column => not group.any(other => other.end == column.start)),
+      low_hz: F64(1000 + 1000 * bins[0]),
+      high_hz: F64(2000 + 1000 * bins[bins.size - 1]),
+      peak_level,
+      peak_hz: F64(1500 + 1000 * peak_bins[0]),
+      is_interrupted: missing.any(time => start - pause <= time < end + pause),
+      is_open: @end < end + pause,
+    }
+  })
+}
+
+// Gives the picture a random batch or hole, and adds it to the night.
+fn advance(edit picture: Picture, edit night: Night, edit rng: random.Rng) {
+  if rng.chance(0.25) { night.end += rng.below(12) }
+  if rng.chance(0.15) {
+    picture.mark_missing(us(night.end))
+    return
+  }
+
+  start = night.end
+  length = 1 + rng.below(2)
+  loud_chance = [0.0, 0.0, 0.02, 0.2][rng.below(4)]
+  loud: [u8; 4] = [100, 101, 255, 255]
+  levels = List.filled_by(
+    5 * (1 + rng.below(if rng.chance(0.5) { 2 } else { 20 })),
+    _ => if rng.chance(loud_chance) { loud[rng.below(4)] } else { u8(99 * rng.below(2)) },
+  )
+  for column in levels.chunks(5) {
+    night.columns.push(Column { start: night.end, end: night.end + length, levels: column })
+    night.end += length
+  }
+
+  picture.push(us(start), us(night.end), levels)
+}
+
+fn random_settings(pause: Int, history: Int, edit rng: random.Rng) -> Settings {
+  margin = rng.below(3)
+  gap_width = 1 + rng.below(3)
+  Settings {
+    band,
+    threshold,
+    height: 1 + rng.below(6),
+    history,
+    fold_after: 2 * margin + gap_width + rng.below(6),
+    margin: u32(margin),
+    gap_width,
+    pause: pause * 1us,
+  }
+}
+
+test "passes agree with the plain version after every call" (
+  seed: u32,
+  pause: Small,
+  history: Small,
+) {
+  var rng = random.new(seed), night = Night { start: -50, end: -50 }
+  var picture = Picture.new(random_settings(pause, history, edit rng), us(night.start))
+  for _ in 0..25 {
+    closed = picture.passes().filter(pass => not pass.is_open)
+    advance(edit picture, edit night, edit rng)
+    expect picture.passes().starts_with(closed)
+    expect picture.passes().map(pass => Pass { ..pass, first_position: 0, last_position: 0 })
+      == night.passes(pause)
+  }
+}
+
+// Returns a random night, and its picture.
+fn random_night(seed: u32, pause: Int, history: Int) -> (Night, Picture) {
+  var rng = random.new(seed), night = Night { start: -50, end: -50 }
+  var picture = Picture.new(random_settings(pause, history, edit rng), us(night.start))
+  for _ in 0..rng.below(25) {
+    advance(edit picture, edit night, edit rng) catch e { panic("{e}") }
+  }
+
+  (night, picture)
+}
+
+// This looks for the harm itself, and knows nothing of the pause.
+test "each call in the picture is counted once, in a pass that begins and ends with one" (
+  seed: u32,
+  pause: Small,
+) {
+  (_, picture) = random_night(seed, pause, 2000)
+  calls = List
+    .filled_by(picture.end(), position => position)
+    .filter(position => picture.column(position).any(level => level >= threshold))
+  for call in calls {
+    expect picture.passes().count(pass => pass.first_position <= call <= pass.last_position) == 1
+  }
+
+  for pass in picture.passes() {
+    expect calls.has(pass.first_position) and picture.strip(pass.first_position).start == pass.start
+    expect calls.has(pass.last_position) and picture.strip(pass.last_position).end == pass.end
+  }
+}
