@@ -3,10 +3,11 @@
 
 pub module
 
-part promises
+part promises, survey
 
 import ./batch { Batch }
 import ./decibels
+import ./holes { Holes }
 import ./ledger
 import ./passes { PassList }
 import ./peaks
@@ -79,6 +80,7 @@ pub type Picture {
   ring: Ring,
   silence: Silence,
   pass_list: PassList,
+  holes: Holes,
   canvas: List<u8>,     // the pixel column that's being painted
   bin_peaks: List<u8>,  // the strongest level of each bin, in the columns that are being folded
 
@@ -197,6 +199,7 @@ pub fn Picture.new(settings: Settings, start: Moment) -> Picture fails BadSettin
     ring: Ring.new(capacity, settings.height),
     silence: Silence { position: 0 },
     pass_list: PassList.new(settings.pause),
+    holes: Holes.new(),
     canvas: List.filled(settings.height, u8(0)),
     bin_peaks: List.filled(settings.band.bin_count, u8(0)),
   }
@@ -245,9 +248,6 @@ pub fn Picture.rows(self) -> [Row] { @scale.rows }
 
 // Returns the y at which a frequency is shown, or none if it's outside the band.
 pub fn Picture.row_of(self, hz: F64) -> Int? { @scale.row_of(hz) }
-
-// Returns all of the night's passes in order, including those that have scrolled away.
-pub fn Picture.passes(self) -> [Pass] { @pass_list.all }
 
 // Returns a window whose left edge is at the given position.
 pub fn Picture.view(self, left: Int, width: Count) -> View { View { picture: self, left, width } }
@@ -328,6 +328,7 @@ pub fn Picture.mark_missing(edit self, until: Moment) fails BadInput {
   strip = Strip { kind: :missing, start: @time_at(position), end: until }
   @canvas.fill(0)
   @ring.splice(position, @ring.end, strip, @canvas, @settings.gap_width)
+  @holes.add(@ledger.end, until)
   @ledger.advance(:missing, until)
   @pass_list.add_hole(until)
   @silence = Silence { position: @ring.end }

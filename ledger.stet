@@ -23,6 +23,11 @@ pub fn Ledger.elapsed(self) -> Duration {
   @end - @start
 }
 
+// Returns how much of the elapsed time is before a moment.
+internal fn Ledger.elapsed_before(self, time: Moment) -> Duration {
+  min(max(time, @start), @end) - @start
+}
+
 // Returns the time that's inside gaps of either kind.
 pub fn Ledger.folded(self) -> Duration { @silent + @missing }
 

@@ -84,3 +84,8 @@ pub fn PassList.add_hole(edit self, until: Moment) {
 }
 
 fn PassList.is_latest_open(self) -> Bool { @all.last() is some(latest) and latest.is_open }
+
+// Returns how many passes start before a time.
+pub fn PassList.count_before(self, time: Moment) -> Int {
+  @all.partition_point(pass => pass.start < time)
+}

@@ -2,7 +2,7 @@
 // out afresh. Times are in microseconds, and so short that they often differ by exactly one pause.
 import random
 
-import batview { Band, Pass, Picture, Settings }
+import batview { Activity, Band, Pass, Picture, Settings }
 
 type Small = Int where 1 <= it <= 30
 
@@ -142,4 +142,34 @@ test "each call in the picture is counted once, in a pass that begins and ends w
     expect calls.has(pass.first_position) and picture.strip(pass.first_position).start == pass.start
     expect calls.has(pass.last_position) and picture.strip(pass.last_position).end == pass.end
   }
+}
+
+test "the periods of a night agree with the plain version, and add up to the ledger" (
+  seed: u32,
+  pause: Small,
+  history: Small,
+  longest: Small,
+) {
+  (night, picture) = random_night(seed, pause, history)
+  passes = night.passes(pause)
+  missing = night.missing_times()
+  var rng = random.new(seed), periods = List<Activity>(), start = night.start - 20
+  while start < night.end + 20 {
+    end = start + rng.below(longest + 1)
+    period = picture.activity(us(start), us(end))
+    expect period == Activity {
+      pass_count: passes.count(pass => us(start) <= pass.start < us(end)),
+      recorded: night.columns.sum(column => max(min(column.end, end) - max(column.start, start), 0))
+        * 1us,
+      missing: missing.count(time => start <= time < end) * 1us,
+    }
+
+    periods.push(period)
+    start = end
+  }
+
+  ledger = picture.ledger
+  expect periods.sum(period => period.pass_count) == picture.passes().size
+  expect periods.sum(period => period.recorded.micros()) * 1us == ledger.displayed + ledger.silent
+  expect periods.sum(period => period.missing.micros()) * 1us == ledger.missing
 }

@@ -1,5 +1,5 @@
 // Worked examples of a survey's passes. Times are in milliseconds, and a column lasts 100.
-import batview { Band, Pass, Picture, Settings }
+import batview { Activity, BackwardPeriod, Band, Pass, Picture, Settings }
 
 import ../helpers { ms }
 
@@ -133,4 +133,29 @@ test "a pass at the latest possible time is open, however long the pause" {
   var picture = Picture.new(Settings { ..usual, pause: each(1us, 1us * (1 << 60)) }, latest - 2us)
   picture.push(latest - 2us, latest, List.filled(8, u8(200)))
   expect states(picture) == [(true, false)]
+}
+
+test "a period has its passes, recorded time and missing time, whatever the history" {
+  picture = broken_night(each(100, 2))
+  expect picture.activity(ms(0), ms(2000)) == activity(0, 2s, 0s)
+  expect picture.activity(ms(2000), ms(2200)) == activity(1, 100ms, 100ms)
+  expect picture.activity(ms(2200), ms(7000)) == activity(1, 3600ms, 1200ms)
+  expect picture.activity(ms(7000), ms(20_000)) == activity(1, 3s, 1s)
+  expect picture.activity(ms(0), ms(20_000)) == activity(3, 8700ms, 2300ms)
+  expect picture.activity(ms(3000), ms(3000)) == activity(0, 0s, 0s)
+  expect picture.activity(ms(3000), ms(2000)) fails BackwardPeriod {}
+}
+
+fn activity(pass_count: Int, recorded: Duration, missing: Duration) -> Activity {
+  Activity { pass_count, recorded, missing }
+}
+
+test "a period can run from the earliest time to the latest" {
+  earliest = try Moment.checked_from_micros(-(1 << 59))
+  latest = try Moment.checked_from_micros(1 << 59)
+  expect broken_night().activity(earliest, latest) == activity(3, 8700ms, 2300ms)
+
+  var picture = Picture.new(usual, earliest)
+  picture.push(latest - 1us, latest, [0, 0, 150, 0])
+  expect picture.activity(earliest, latest) == activity(1, 1us, latest - earliest - 1us)
 }
