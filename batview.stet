@@ -243,6 +243,18 @@ pub fn Picture.column(self, position: Int) -> [u8] {
   @ring.column(position)
 }
 
+// Returns the position of the pixel column that covers a time, which for a gap is its first that's
+// still in the history. It returns none if the time is outside the recording, or has scrolled away.
+pub fn Picture.position_at(self, time: Moment) -> Int? {
+  var low = @first(), high = @end()
+  while low < high {
+    middle = low + (high - low) / 2
+    if @strip(middle).end <= time { low = middle + 1 } else { high = middle }
+  }
+
+  if low < @end() and @strip(low).start <= time { low } else { none }
+}
+
 // Returns the frequencies of each row of pixels, from the top down.
 pub fn Picture.rows(self) -> [Row] { @scale.rows }
 

@@ -1,4 +1,4 @@
-// What a surveyor reports of a night. Scrolling doesn't affect any of it.
+// Lists a night's passes, counts them and jumps to them. Scrolling doesn't affect any of that.
 
 part of batview
 
@@ -28,4 +28,14 @@ pub fn Picture.activity(self, start: Moment, end: Moment) -> Activity fails Back
     recorded: @ledger.elapsed_before(end) - @ledger.elapsed_before(start) - missing,
     missing,
   }
+}
+
+// Returns the first pass that starts strictly after a time.
+pub fn Picture.pass_after(self, time: Moment) -> Pass? {
+  @passes().get(@passes().partition_point(pass => pass.start <= time))
+}
+
+// Returns the last pass that starts strictly before a time.
+pub fn Picture.pass_before(self, time: Moment) -> Pass? {
+  @passes().get(@pass_list.count_before(time) - 1)
 }

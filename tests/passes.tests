@@ -173,3 +173,19 @@ test "the periods of a night agree with the plain version, and add up to the led
   expect periods.sum(period => period.recorded.micros()) * 1us == ledger.displayed + ledger.silent
   expect periods.sum(period => period.missing.micros()) * 1us == ledger.missing
 }
+
+test "jumps and positions agree with a plain search, at every time" (
+  seed: u32,
+  pause: Small,
+  history: Small,
+) {
+  (night, picture) = random_night(seed, pause, history)
+  positions = List.filled_by(picture.end() - picture.first(), i => picture.first() + i)
+  for micros in night.start - 2..night.end + 2 {
+    time = us(micros)
+    expect picture.pass_after(time) == picture.passes().first_where(pass => pass.start > time)
+    expect picture.pass_before(time) == picture.passes().last_where(pass => pass.start < time)
+    expect picture.position_at(time)
+      == positions.first_where(at => picture.strip(at).start <= time < picture.strip(at).end)
+  }
+}

@@ -159,3 +159,20 @@ test "a period can run from the earliest time to the latest" {
   picture.push(latest - 1us, latest, [0, 0, 150, 0])
   expect picture.activity(earliest, latest) == activity(1, 1us, latest - earliest - 1us)
 }
+
+test "a jump goes to a pass that starts strictly after or before a time" {
+  picture = broken_night(each(100, 2))
+  expect picture.pass_after(ms(2000))?.start == ms(4900)
+  expect picture.pass_before(ms(4900))?.start == ms(2000)
+  expect picture.pass_before(ms(2000)) is none and picture.pass_after(ms(8900)) is none
+}
+
+test "a time has a position until it scrolls away" {
+  picture = broken_night()
+  expect [1000, 2000, 2200, 7000, 8900].map(time => picture.position_at(ms(time)))
+    == [1, 4, 5, 17, 23]
+  expect picture.position_at(ms(each(-1, 11_000))) is none
+
+  short = broken_night(history: 2)
+  expect short.position_at(ms(10_000)) == 26 and short.position_at(ms(8900)) is none
+}
