@@ -39,3 +39,9 @@ pub fn Picture.pass_after(self, time: Moment) -> Pass? {
 pub fn Picture.pass_before(self, time: Moment) -> Pass? {
   @passes().get(@pass_list.count_before(time) - 1)
 }
+
+// Returns the pass that a pixel column lies in, which may be on a gap inside it.
+pub fn Picture.pass_at(self, position: Int) -> Pass? {
+  pass = try @passes().get(@passes().partition_point(pass => pass.last_position < position))
+  if pass.first_position <= position { pass } else { none }
+}

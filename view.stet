@@ -6,6 +6,7 @@ import time
 
 import ./batview { Picture }
 import ./colors
+import ./passes { Pass }
 import ./ring { Kind, Strip }
 import ./scale { Count }
 
@@ -20,7 +21,8 @@ pub data Spot {
   end: Moment,
   low_hz: F64,
   high_hz: F64,
-  level: u8?,  // the strongest level there, or none if the data is missing
+  level: u8?,   // the strongest level there, or none if the data is missing
+  pass: Pass?,  // the pass that its pixel column lies in, if any
 }
 
 // Returns the position of the pixel column at x, or none if there's nothing there.
@@ -62,5 +64,6 @@ pub fn View.locate(self, x: Int, y: Int) -> Spot? {
     low_hz: row.low_hz,
     high_hz: row.high_hz,
     level: if strip.kind is :missing { none } else { @picture.column(position)[y] },
+    pass: @picture.pass_at(position),
   }
 }

@@ -4,8 +4,17 @@ import ./helpers { ms, play, played, tiny }
 test "a click gives the time and frequency of a call, a silence or a hole" {
   picture = played("#..........#   #")
   view = picture.latest(9)
-  expect view.locate(0, 0)
-    == Spot { kind: :sound, start: ms(0), end: ms(1), low_hz: 2000.0, high_hz: 4000.0, level: 200 }
+  [pass] = picture.passes() else panic("the calls are less than a pause apart")
+  expect view.locate(0, 0) == Spot {
+    kind: :sound,
+    start: ms(0),
+    end: ms(1),
+    low_hz: 2000.0,
+    high_hz: 4000.0,
+    level: 200,
+    pass,
+  }
+
   expect view.locate(each(2, 3), 1) == Spot {
     kind: :silence,
     start: ms(2),
@@ -13,6 +22,7 @@ test "a click gives the time and frequency of a call, a silence or a hole" {
     low_hz: 1000.0,
     high_hz: 2000.0,
     level: 10,
+    pass,
   }
 
   expect view.locate(7, 0) == Spot {
@@ -22,6 +32,7 @@ test "a click gives the time and frequency of a call, a silence or a hole" {
     low_hz: 2000.0,
     high_hz: 4000.0,
     level: none,
+    pass,
   }
 
   expect view.locate(8, 0)?.start == ms(15)

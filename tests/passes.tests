@@ -189,3 +189,13 @@ test "jumps and positions agree with a plain search, at every time" (
       == positions.first_where(at => picture.strip(at).start <= time < picture.strip(at).end)
   }
 }
+
+test "a click gives the pass whose time it's in" (seed: u32, pause: Small, history: u8) {
+  (_, picture) = random_night(seed, pause, Int(history) + 1)
+  view = picture.latest(260)
+  for x in 0..view.width {
+    spot = view.locate(x, 0) else continue
+    expect spot.pass
+      == picture.passes().first_where(pass => pass.start < spot.end and spot.start < pass.end)
+  }
+}

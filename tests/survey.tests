@@ -176,3 +176,11 @@ test "a time has a position until it scrolls away" {
   short = broken_night(history: 2)
   expect short.position_at(ms(10_000)) == 26 and short.position_at(ms(8900)) is none
 }
+
+test "a click gives the pass that it's in, on a folded silence too" {
+  picture = one_pass()
+  view = picture.view(0, 20)
+  expect view.locate(7, 0)?.kind == :silence
+  expect (try view.locate(each(4, 7, 10), 0)).pass == picture.passes()[0]
+  expect (try view.locate(each(3, 11), 0)).pass is none
+}
