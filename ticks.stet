@@ -2,19 +2,19 @@
 
 part of view
 
-// The time is one that the pixel column at x covers. Where time resumes, at the start of the
-// recording or after a gap, it's when that column begins. Elsewhere it's a round time.
-pub data Tick { x: Int, time: Moment, is_resumption: Bool }
+// The time is one that the pixel column at x covers. Where a pass starts, or time resumes at the
+// start of the recording or after a gap, it's when that column begins. Elsewhere it's a round time.
+pub data Tick { x: Int, time: Moment, is_resumption: Bool, starts_pass: Bool = false }
 
-// Returns ticks from left to right, at least `spacing` pixels apart, and never inside a gap. A
-// reader can't work out the time after a gap from its neighbors, so those ticks are given room
-// first.
+// Returns ticks from left to right, at least `spacing` pixels apart, and never inside a gap. The
+// starts of passes are given room first. Next are the times after gaps, which a reader can't work
+// out from their neighbors.
 pub fn View.ticks(self, spacing: Count) -> List<Tick> {
   claim every tick in result { @is_true_tick(tick) }
   claim every i in 1..result.size { result[i].x - result[i - 1].x >= spacing }
 
   var ticks = List<Tick>(), is_crowded = List.filled(@width, false)
-  for tick in @resumptions() + @round_times(spacing) {
+  for tick in @pass_starts() + @resumptions() + @round_times(spacing) {
     invariant every placed in ticks {
       every x in 0..@width {
         if placed.x - spacing < x < placed.x + spacing { is_crowded[x] }
@@ -48,8 +48,24 @@ spec fn are_apart(ticks: [Tick], spacing: Int) -> Bool {
   }
 }
 
-// Returns a tick for each place where time resumes. The longest jump is first, since that's where a
-// bat's pass begins.
+// Returns a tick for each pass whose first column is in view, earliest first.
+fn View.pass_starts(self) -> List<Tick> {
+  var ticks = List<Tick>()
+  for pass in @passes() {
+    if pass.first_position < max(@left, @picture.first()) { continue }
+    is_resumption = @jump_before(pass.first_position) is not none
+    ticks.push(Tick {
+      x: pass.first_position - @left,
+      time: pass.start,
+      is_resumption,
+      starts_pass: true,
+    })
+  }
+
+  ticks
+}
+
+// Returns a tick for each place where time resumes, with the longest jump first.
 fn View.resumptions(self) -> List<Tick> {
   claim every tick in result { @is_true_tick(tick) }
 

@@ -36,6 +36,17 @@ pub fn View.position_at(self, x: Int) -> Int? {
 
 fn View.strip_at(self, x: Int) -> Strip? { @picture.strip(try @position_at(x)) }
 
+// Returns the passes that the window shows any of, in order.
+pub fn View.passes(self) -> [Pass] {
+  from = max(@left, @picture.first())
+  to = min(min(@left, @picture.end()) + @width, @picture.end())
+  if from >= to { return [] }
+
+  all = @picture.passes()
+  earlier = all[..all.partition_point(pass => pass.first_position < to)]
+  earlier[earlier.partition_point(pass => pass.last_position < from)..]
+}
+
 // Translates a clicked pixel back to time and frequency. It returns none if the pixel is blank, or
 // outside the picture.
 pub fn View.locate(self, x: Int, y: Int) -> Spot? {

@@ -100,14 +100,17 @@ test "the time after a gap is marked, and a round time that would crowd it isn't
 
 test "of two gaps that are close together, the longer gets the tick" {
   picture = played("#" + ".".repeat(9) + "#" + ".".repeat(500) + "#")
-  expect ticks_of(picture.view(0, 11), 10) == [(9, 510)]
+  expect ticks_of(picture.view(1, 10), 10) == [(8, 510)]
+
+  // The start of the pass comes before either, once it's in view.
+  expect ticks_of(picture.view(0, 11), 10) == [(0, 0)]
 }
 
 test "a silence and a hole that touch count as one jump, in either order" {
   var picture = Picture.new(Settings { ..tiny, margin: 0 }, ms(0))
   jump = each(".".repeat(500) + " ", " ".repeat(494) + ".".repeat(7))
   play(edit picture, "#" + jump + "#" + ".".repeat(9) + "#")
-  expect ticks_of(picture.view(0, 9), 10) == [(5, 502)]
+  expect ticks_of(picture.view(1, 8), 10) == [(4, 502)]
 }
 
 test "a window with nothing at full width has no ticks" {
@@ -145,7 +148,9 @@ test "ticks are apart, in order, and agree with a click" (
     if view.locate(x, 0)?.kind == :sound
         and view.locate(x - 1, 0) is some(before)
         and before.kind is not :sound {
-      expect ticks.any(tick => tick.is_resumption and (tick.x - x).abs() < spacing)
+      expect ticks.any(
+        tick => (tick.is_resumption or tick.starts_pass) and (tick.x - x).abs() < spacing
+      )
     }
   }
 }
@@ -228,7 +233,7 @@ test "the ruler writes a 9 as a 9" {
 test "the ruler's bar tells missing data from silence" {
   picture = played("#..........#   #")
   rows = ruler_sketch(picture.view(-1, 11), 0s)
-  expect rows[..4].all(row => row == "   ~~# ??  ") and rows[4] == "     #     "
+  expect rows[..4].all(row => row == " # ~~  ??  ") and rows[4] == " #         "
 }
 
 test "the ruler's bar is under the gaps that a click finds, and its ticks are the view's" (
@@ -261,7 +266,7 @@ test "a label ends before the next tick, however often time resumes" {
   view = picture.latest(300)
   rows = ruler_sketch(view, 0s)
   lines = List.filled_by(300, x => x).filter(x => rows[bar_height][x] == '#')
-  expect lines == [3, 93, 183, 273]
+  expect lines == [0, 90, 180, 270]
   for x in lines[1..] {
     expect rows[label_top..].all(row => row[x - 6..x].is_blank())
   }

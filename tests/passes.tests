@@ -199,3 +199,24 @@ test "a click gives the pass whose time it's in" (seed: u32, pause: Small, histo
       == picture.passes().first_where(pass => pass.start < spot.end and spot.start < pass.end)
   }
 }
+
+test "a window has the passes that a click in it can find, wherever it is" (
+  seed: u32,
+  pause: Small,
+  history: Small,
+  back: Small,
+  width: Small,
+) {
+  (_, picture) = random_night(seed, pause, history)
+  for left in [picture.end() - back, picture.end(), Int.min_value(), Int.max_value()] {
+    view = picture.view(left, width)
+    var clicked = List<Pass>()
+    for x in 0..width {
+      if view.locate(x, 0) is some(spot) and spot.pass is some(pass) {
+        _ = clicked.push_unique(pass)
+      }
+    }
+
+    expect view.passes() == clicked
+  }
+}

@@ -184,3 +184,11 @@ test "a click gives the pass that it's in, on a folded silence too" {
   expect (try view.locate(each(4, 7, 10), 0)).pass == picture.passes()[0]
   expect (try view.locate(each(3, 11), 0)).pass is none
 }
+
+test "ticks go first to the starts of passes, earliest first" {
+  picture = broken_night()
+  view = picture.view(0, 28)
+  expect view.ticks(8).map(tick => (tick.x, tick.time.ms(), tick.starts_pass))
+    == [(4, 2000, true), (12, 4900, true), (23, 8900, true)]
+  expect view.ticks(10).map(tick => tick.x) == [4, 23]
+}

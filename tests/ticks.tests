@@ -34,21 +34,27 @@ fn time_reached(view: View, x: Int) -> Moment {
 // column here lasts a millisecond.
 fn candidates(view: View, spacing: Int) -> List<Tick> {
   step = [1, 2, 5, 10, 20].first_where(step => step >= spacing) else 50
-  var jumps = List<(Int, Tick)>(), round_times = List<Tick>()
+  var starts = List<Tick>(), jumps = List<(Int, Tick)>(), round_times = List<Tick>()
   for x in 0..view.width {
     spot = spot_at(view, x) else continue
     if spot.kind is not :sound { continue }
 
     resumption = Tick { x, time: spot.start, is_resumption: true }
     jump = (spot.start - time_reached(view, x)).ms()
-    if jump > 0 or spot.start == view.picture.ledger.start { jumps.push((jump, resumption)) }
+    is_resumption = jump > 0 or spot.start == view.picture.ledger.start
+    if is_resumption { jumps.push((jump, resumption)) }
+    if spot.pass?.start == spot.start {
+      starts.push(Tick { x, time: spot.start, is_resumption, starts_pass: true })
+    }
 
     if spot.start.ms() % step == 0 {
       round_times.push(Tick { ..resumption, is_resumption: false })
     }
   }
 
-  jumps.sorted_by(((length, tick)) => (-length, tick.x)).map(((_, tick)) => tick) + round_times
+  starts
+    + jumps.sorted_by(((length, tick)) => (-length, tick.x)).map(((_, tick)) => tick)
+    + round_times
 }
 
 fn plain_ticks(view: View, spacing: Int) -> List<Tick> {
@@ -67,8 +73,10 @@ test "ticks agree with the plain version as the picture scrolls" (
   back: Small,
   width: Small,
   spacing: Small,
+  pause: Small,
 ) {
-  var picture = Picture.new(Settings { ..tiny, history, margin: u32(margin) }, ms(0))
+  settings = Settings { ..tiny, history, margin: u32(margin), pause: pause * 1ms }
+  var picture = Picture.new(settings, ms(0))
   for note in notes {
     play(edit picture, score_of(note))
     for left in [picture.end() - back, picture.first()] {
@@ -79,7 +87,7 @@ test "ticks agree with the plain version as the picture scrolls" (
 }
 
 // This looks for the harm itself, and knows only the times of the columns at full width.
-test "no tick is lost to one where less time was skipped" (
+test "no tick is lost to one where less time was skipped, unless a pass starts there" (
   notes: List<Note>,
   margin: Margin,
   spacing: Small,
@@ -101,8 +109,23 @@ test "no tick is lost to one where less time was skipped" (
   ticks = view.ticks(spacing)
   for x, time in skipped {
     if time > 0s {
-      expect ticks.any(tick => (tick.x - x).abs() < spacing and skipped[tick.x] >= time)
+      expect ticks.any(
+        tick => (tick.x - x).abs() < spacing and (tick.starts_pass or skipped[tick.x] >= time)
+      )
     }
+  }
+}
+
+test "a pass loses its tick only to an earlier pass" (
+  notes: List<Note>,
+  pause: Small,
+  spacing: Small,
+) {
+  var picture = Picture.new(Settings { ..tiny, history: 8192, pause: pause * 1ms }, ms(0))
+  play(edit picture, notes.map(note => score_of(note)).join(""))
+  starts = picture.view(0, picture.end() + 1).ticks(spacing).filter(tick => tick.starts_pass)
+  for pass in picture.passes().filter(pass => pass.first_position >= picture.first()) {
+    expect starts.any(tick => 0 <= pass.first_position - tick.x < spacing)
   }
 }
 
@@ -131,7 +154,8 @@ test "a column that lasts from the earliest time to the latest has a tick and a 
   picture.push(earliest, latest - 1us, [200, 0, 0])
   picture.push(latest - 1us, latest, [200, 0, 0])
   view = picture.view(0, 80)
-  expect view.ticks(each(1, 90)) == [Tick { x: 0, time: earliest, is_resumption: true }]
+  expect view.ticks(each(1, 90))
+    == [Tick { x: 0, time: earliest, is_resumption: true, starts_pass: true }]
 
   var rgba = List.filled(4 * 80 * batview.ruler_height, u8(0))
   view.draw_ruler(edit rgba, each(-14h, 14h))
