@@ -3,6 +3,7 @@
 
 pub const background = rgb(24, 24, 28)
 pub const ink = rgb(220, 220, 220)
+pub const pass = rgb(60, 230, 110)  // the ruler's line under a pass
 
 // A color for each level. Calls run from black through purple and orange to pale yellow.
 pub const sound: List<u32> =

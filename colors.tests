@@ -10,6 +10,10 @@ test "no color of a call, a silence or a hole is used for another" {
   for color in stripes[..] + [background] { expect not sound.has(color) and not silence.has(color) }
 }
 
+test "a pass's line has a color of its own" {
+  expect not (sound + silence + [missing(0, 0), missing(0, 4), background, ink]).has(pass)
+}
+
 // Neighboring levels may round to the same color.
 test "a stronger level is brighter" {
   for level in 4..256 {

@@ -6,6 +6,7 @@ pub const ruler_height = 18
 
 const bar_height = 4
 const label_top = 9
+const pass_line_y = ruler_height - 1  // Nothing else is drawn this low.
 const label_indent = 3
 const glyph_advance = 6
 const label_width = label_indent + 12 * glyph_advance
@@ -24,6 +25,13 @@ pub fn View.draw_ruler(self, edit rgba: [u8], utc_offset: Duration = 0s) {
     if strip.kind is :sound { continue }
     for y in 0..bar_height {
       rgba.store_le32(4 * (y * @width + x), color_of(strip.kind, 160, @left + x, y))
+    }
+  }
+
+  for pass in @passes() {
+    from = max(pass.first_position, @picture.first()) - @left
+    for x in max(from, 0)..min(pass.last_position - @left + 1, @width) {
+      rgba.store_le32(4 * (pass_line_y * @width + x), colors.pass)
     }
   }
 

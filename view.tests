@@ -183,9 +183,10 @@ test "every pixel has the color of what a click finds there" (
 expect label_of(ms(83_107_250)) == "23:05:07.250"
 expect label_of(ms(0) - 1us) == "23:59:59.999"
 
-// Returns # for ink, ~ for a color of silence and ? for one of missing data.
+// Returns # for ink, = for a pass, ~ for a color of silence and ? for one of missing data.
 fn mark_of(color: u32) -> Str {
   if color == colors.ink { return "#" }
+  if color == colors.pass { return "=" }
   if color == colors.background { return " " }
   if colors.silence.has(color) { return "~" }
   if color == colors.missing(0, 0) or color == colors.missing(0, 4) { return "?" }
@@ -260,6 +261,26 @@ test "the ruler's bar is under the gaps that a click finds, and its ticks are th
   }
 }
 
+test "a pass's line is under just the columns where a click finds it, and hides nothing" (
+  notes: List<Note>,
+  history: Small,
+  pause: Small,
+  back: Small,
+  width: u8,
+) {
+  var picture = Picture.new(Settings { ..tiny, history, pause: pause * 1ms }, ms(0))
+  play(edit picture, score_of(notes))
+  view = picture.view(picture.end() - back, Int(width) + 1)
+  rows = ruler_sketch(view, 0s)
+  for x in 0..view.width {
+    is_in_pass = view.locate(x, 0) is some(spot) and spot.pass is not none
+    expect rows[pass_line_y][x] == if is_in_pass { '=' } else { ' ' }
+  }
+
+  expect pass_line_y >= label_top + glyph_height
+  expect rows[..pass_line_y].all(row => not row.has('='))
+}
+
 test "a label ends before the next tick, however often time resumes" {
   var picture = Picture.new(Settings { ..tiny, history: 300 }, ms(0))
   play(edit picture, "# ".repeat(100))
@@ -268,7 +289,7 @@ test "a label ends before the next tick, however often time resumes" {
   lines = List.filled_by(300, x => x).filter(x => rows[bar_height][x] == '#')
   expect lines == [0, 90, 180, 270]
   for x in lines[1..] {
-    expect rows[label_top..].all(row => row[x - 6..x].is_blank())
+    expect rows[label_top..pass_line_y].all(row => row[x - 6..x].is_blank())
   }
 }
 

@@ -1,5 +1,5 @@
 // Worked examples of a survey's passes. Times are in milliseconds, and a column lasts 100.
-import batview { Activity, BackwardPeriod, Band, Pass, Picture, Settings }
+import batview { Activity, BackwardPeriod, Band, Pass, Picture, Settings, View }
 
 import ../helpers { ms }
 
@@ -191,4 +191,22 @@ test "ticks go first to the starts of passes, earliest first" {
   expect view.ticks(8).map(tick => (tick.x, tick.time.ms(), tick.starts_pass))
     == [(4, 2000, true), (12, 4900, true), (23, 8900, true)]
   expect view.ticks(10).map(tick => tick.x) == [4, 23]
+}
+
+// Returns the positions that the ruler draws a pass's line under.
+fn underlined(view: View) -> List<Int> {
+  var rgba = List.filled(4 * view.width * batview.ruler_height, u8(0))
+  view.draw_ruler(edit rgba)
+  green: [u8; 4] = [60, 230, 110, 255]
+  List
+    .filled_by(rgba.size / 4, pixel => pixel)
+    .filter(pixel => rgba[4 * pixel..4 * pixel + 4] == green)
+    .map(pixel => view.left + pixel % view.width)
+}
+
+test "the ruler draws a line under a pass, even when its start is out of view" {
+  picture = one_pass()
+  expect underlined(picture.view(0, 100)) == [4, 5, 6, 7, 8, 9, 10]
+  expect underlined(picture.view(6, 100)) == [6, 7, 8, 9, 10]
+  expect underlined(picture.view(6, 2)) == [6, 7]
 }
