@@ -1,9 +1,9 @@
 // A program that uses the package. It makes up two minutes of a survey, in which three bats pass
-// and the recorder stops for a while, and saves the picture as night.bmp.
+// and the recorder stops for a while, saves the picture as night.bmp and prints its passes.
 import io
 import random
 
-import batview { Band, DecibelRange, Picture, Settings }
+import batview { Band, DecibelRange, Pass, Picture, Settings }
 
 import ./bats
 import ./bmp
@@ -40,6 +40,21 @@ fn main() {
   Console.print("{ledger.elapsed()} in {view.width} pixels, saved as night.bmp")
   Console.print("{ledger.displayed} displayed, {ledger.silent} silent, {ledger.missing} missing")
   if view.locate(22, 120) is some(spot) {
-    Console.print("pixel (22, 120) is {spot.start}, at {(spot.low_hz / 1000.0).to_fixed(1)} kHz")
+    Console.print("pixel (22, 120) is {spot.start}, at {khz(spot.low_hz)} kHz")
   }
+
+  night = picture.activity(ledger.start, ledger.end)
+  Console.print("{night.pass_count} passes in {night.recorded} recorded")
+  for pass in picture.passes() { Console.print(describe(pass)) }
 }
+
+fn describe(pass: Pass) -> Text {
+  var text = "{pass.start} for {pass.end - pass.start}: {pass.pulse_count} pulses, "
+  text.add("{khz(pass.low_hz)} to {khz(pass.high_hz)} kHz, ")
+  text.add("level {pass.peak_level} at {khz(pass.peak_hz)} kHz")
+  if pass.is_interrupted { text.add(", interrupted") }
+  if pass.is_open { text.add(", open") }
+  text
+}
+
+fn khz(hz: F64) -> Text { (hz / 1000.0).to_fixed(1) }
