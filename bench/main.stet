@@ -26,6 +26,38 @@ fn time_pushes(name: Str, edit picture: Picture, levels: [u8], size: Int, rounds
   })
 }
 
+// Times what a surveyor does at the end of a night of so many passes, each with a hole before it.
+fn time_survey(settings: Settings, pass_count: Int) {
+  var picture = Picture.new(settings, Moment.epoch())
+  call = List.filled(10 * bin_count, u8(200))
+  for _ in 0..pass_count {
+    start = picture.ledger.end + 2s
+    picture.push(start, start + 10ms, call)
+  }
+
+  view = picture.latest(1920)
+  var rgba = List.filled(4 * view.width * batview.ruler_height, u8(0)), found = 0
+  report("ruler, {pass_count} passes", 1000, "frame", () => {
+    for _ in 0..1000 { view.draw_ruler(edit rgba) }
+  })
+
+  report("clicks, {pass_count} passes", 1_000_000, "click", () => {
+    for i in 0..1_000_000 {
+      if view.locate(i * 7 % view.width, 0) is some(spot) and spot.pass is not none { found += 1 }
+    }
+  })
+
+  report("jumps, {pass_count} passes", 1_000_000, "jump", () => {
+    for i in 0..1_000_000 {
+      pass = picture.pass_after(Moment.from_seconds(2 * (i * 7919 % pass_count))) else continue
+      if picture.position_at(pass.start) is not none { found += 1 }
+    }
+  })
+
+  // Using the answers keeps the compiler from skipping the work.
+  if found == 0 { panic("no pass was found") }
+}
+
 fn main() {
   settings = Settings { band: Band.of_fft(384_000, 512, 20, 255), threshold: 100 }
   var picture = Picture.new(settings, Moment.epoch()), rng = random.new(1)
@@ -52,4 +84,6 @@ fn main() {
       for _ in 0..300 { picture.latest(width).draw(edit rgba) }
     })
   }
+
+  for pass_count in [1000, 100_000] { time_survey(settings, pass_count) }
 }

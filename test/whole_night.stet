@@ -46,6 +46,7 @@ fn main() {
   view = picture.view(0, picture.end())
   found = List.filled_by(view.width, x => x).filter(x => picture.column(x).has(100))
   check(found.size == calls.size, "a call was lost")
+  check(picture.passes().map(pass => pass.first_position) == found, "a call isn't a pass")
   for i, second in calls {
     time = Moment.from_seconds(second) + 1s * call_column(second) / columns_per_second
     y = picture.row_of(750.0 * F64(20 + call_bin(second))) else panic("a bin has no row")
