@@ -137,11 +137,18 @@ pub type Picture {
     }
   }
 
+  // The passes are up to date, and no fold or hole can move them.
+  claim @pass_list.end == @ledger.end and @pass_list.pause == @settings.pause
+  claim passes.are_placed(@pass_list.all, @ring.drawn, @silence.position)
+
   // The settings and the rows never change, and nor does a column that has settled.
   claim every method {
     identical(@settings, old @settings) and identical(@scale.rows, old @scale.rows)
   }
   claim every method { @keeps_settled_of(old self) }
+
+  // A pass that's no longer open never changes or disappears.
+  claim every method { @pass_list.keeps_closed_of((old self).pass_list) }
 
 spec fn Picture.keeps_settled_of(self, before: Picture) -> Bool {
   before.settled_end() <= @settled_end() and every position in 0..before.settled_end() {
@@ -198,7 +205,7 @@ pub fn Picture.new(settings: Settings, start: Moment) -> Picture fails BadSettin
     scale: Scale.new(settings.band, settings.height),
     ring: Ring.new(capacity, settings.height),
     silence: Silence { position: 0 },
-    pass_list: PassList.new(settings.pause),
+    pass_list: PassList.new(settings.pause, start),
     holes: Holes.new(),
     canvas: List.filled(settings.height, u8(0)),
     bin_peaks: List.filled(settings.band.bin_count, u8(0)),

@@ -70,7 +70,7 @@ test "input that's refused changes nothing" {
   // A Picture has no ==, since its ring has a field for proofs.
   expect (picture.settings, picture.ledger, picture.scale, picture.silence)
     == (before.settings, before.ledger, before.scale, before.silence)
-  expect picture.pass_list == before.pass_list and picture.holes == before.holes
+  expect picture.passes() == before.passes() and picture.holes == before.holes
   expect picture.canvas == before.canvas and picture.bin_peaks == before.bin_peaks
   expect picture.ring.first == 0 and picture.end() == 1
   expect picture.strip(0) == before.strip(0) and picture.column(0) == before.column(0)

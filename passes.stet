@@ -1,7 +1,7 @@
 // Groups a night's loud columns into bat passes, and keeps them all.
 
 import ./peaks
-import ./ring { Strip }
+import ./ring { Drawn, Strip }
 import ./scale { Band }
 
 // A series of loud columns, each of which starts less than one pause after the one before it ends.
@@ -57,27 +57,67 @@ pub type PassList {
   pub readonly pause: Duration,
   pub readonly all: List<Pass> = [],
   last_hole_end: Moment? = none,
+
+  // How far the recording has got. This is only kept in proofs.
+  pub readonly end: ProofOnly<Moment>,
+}
+  claim @pause > 0s
+  claim every pass in @all {
+    pass.start < pass.end <= @end and pass.first_position <= pass.last_position
+  }
+
+  // A pass is open until a pause has gone by, and the next starts no sooner.
+  claim every pass in @all { pass.is_open == (@end - pass.end < @pause) }
+  claim every j, later in @all {
+    every i in 0..j {
+      later.start - @all[i].end >= @pause and @all[i].last_position < later.first_position
+    }
+  }
+
+// Whether every pass that had closed is still there, and just as it was.
+pub spec fn PassList.keeps_closed_of(self, before: PassList) -> Bool {
+  before.all.size <= @all.size
+    and every i, pass in before.all { pass.is_open or identical(@all[i], pass) }
 }
 
-pub fn PassList.new(pause: Duration) -> PassList { PassList { pause } }
+pub fn PassList.new(pause: Duration, start: Moment) -> PassList {
+  require pause > 0s
+
+  PassList { pause, end: proof_only(start) }
+}
 
 pub fn PassList.add_loud(edit self, column: Pass) {
+  proved require @end == column.start < column.end and column.is_open
+  proved require column.first_position == column.last_position
+  proved require every pass in @all { pass.last_position < column.first_position }
+  claim @end == column.end and @keeps_closed_of(old self)
+
   if @is_latest_open() {
     @all[@all.size - 1].join(column)
   } else {
     is_interrupted = @last_hole_end is some(end) and column.start - end < @pause
     @all.push(Pass { ..column, is_interrupted })
   }
+
+  @end = proof_only(column.end)
 }
 
 pub fn PassList.add_quiet(edit self, until: Moment) {
+  proved require until >= @end
+  claim @end == until and @keeps_closed_of(old self) and has_same_bounds(@all, old @all)
+
   if @is_latest_open() {
     edit latest = @all[@all.size - 1]
     latest.is_open = until - latest.end < @pause
   }
+
+  @end = proof_only(until)
 }
 
 pub fn PassList.add_hole(edit self, until: Moment) {
+  proved require until >= @end
+  claim @end == until and @keeps_closed_of(old self) and has_same_bounds(@all, old @all)
+
   if @is_latest_open() { @all[@all.size - 1].is_interrupted = true }
   @last_hole_end = until
   @add_quiet(until)
@@ -88,4 +128,28 @@ fn PassList.is_latest_open(self) -> Bool { @all.last() is some(latest) and lates
 // Returns how many passes start before a time.
 pub fn PassList.count_before(self, time: Moment) -> Int {
   @all.partition_point(pass => pass.start < time)
+}
+
+// Whether two lists' passes have the same times and positions.
+pub spec fn has_same_bounds(after: [Pass], before: [Pass]) -> Bool {
+  after.size == before.size and every i, pass in after {
+    pass.start == before[i].start
+      and pass.end == before[i].end
+      and pass.first_position == before[i].first_position
+      and pass.last_position == before[i].last_position
+  }
+}
+
+// Whether each pass's positions are before `limit`, and are columns at full width that have its
+// start and its end.
+pub spec fn are_placed(passes: [Pass], drawn: [Drawn], limit: Int) -> Bool {
+  opaque
+
+  every pass in passes {
+    0 <= pass.first_position <= pass.last_position < min(limit, drawn.size)
+      and drawn[pass.first_position].strip.kind is :sound
+      and drawn[pass.first_position].strip.start == pass.start
+      and drawn[pass.last_position].strip.kind is :sound
+      and drawn[pass.last_position].strip.end == pass.end
+  }
 }

@@ -39,7 +39,7 @@ spec fn View.is_true_tick(self, tick: Tick) -> Bool {
   strip = @picture.strip(position)
   strip.kind is :sound
     and strip.start <= tick.time < strip.end
-    and (not tick.is_resumption or tick.time == strip.start)
+    and (not (tick.is_resumption or tick.starts_pass) or tick.time == strip.start)
 }
 
 spec fn are_apart(ticks: [Tick], spacing: Int) -> Bool {
@@ -50,6 +50,8 @@ spec fn are_apart(ticks: [Tick], spacing: Int) -> Bool {
 
 // Returns a tick for each pass whose first column is in view, earliest first.
 fn View.pass_starts(self) -> List<Tick> {
+  claim every tick in result { @is_true_tick(tick) }
+
   var ticks = List<Tick>()
   for pass in @passes() {
     if pass.first_position < max(@left, @picture.first()) { continue }

@@ -38,13 +38,19 @@ fn View.strip_at(self, x: Int) -> Strip? { @picture.strip(try @position_at(x)) }
 
 // Returns the passes that the window shows any of, in order.
 pub fn View.passes(self) -> [Pass] {
+  claim every pass in result {
+    pass.first_position < min(@left + @width, @picture.end())
+      and any other in @picture.passes() { identical(other, pass) }
+  }
+
   from = max(@left, @picture.first())
   to = min(min(@left, @picture.end()) + @width, @picture.end())
   if from >= to { return [] }
 
   all = @picture.passes()
-  earlier = all[..all.partition_point(pass => pass.first_position < to)]
-  earlier[earlier.partition_point(pass => pass.last_position < from)..]
+  end = all.partition_point(pass => pass.first_position < to)
+  start = all[..end].partition_point(pass => pass.last_position < from)
+  all[start..end]
 }
 
 // Translates a clicked pixel back to time and frequency. It returns none if the pixel is blank, or
