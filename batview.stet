@@ -141,6 +141,9 @@ pub type Picture {
   claim @pass_list.end == @ledger.end and @pass_list.pause == @settings.pause
   claim passes.are_placed(@pass_list.all, @ring.drawn, @silence.position)
 
+  // Every loud column is in a pass, and every pass begins and ends with a loud column.
+  claim passes.are_of(@pass_list.all, @recorded, @settings.threshold)
+
   // The settings and the rows never change, and nor does a column that has settled.
   claim every method {
     identical(@settings, old @settings) and identical(@scale.rows, old @scale.rows)
@@ -357,6 +360,8 @@ pub fn Picture.mark_missing(edit self, until: Moment) fails BadInput {
     spec gap = Drawn { strip, pixels: @canvas }
     recording.add_hole((old self).scene(), gap, position, @settings.gap_width)
     timeline.add_hole(old @ring.drawn, old @ledger, @ledger, gap, position, @settings.gap_width)
+    spec later = recording.hole(old @ledger.end, until)
+    passes.add_quiet(@pass_list.all, old @pass_list.all, old @recorded, later, @settings.threshold)
   }
 }
 
@@ -369,7 +374,7 @@ fn Picture.ends_in_hole(self) -> Bool {
 fn Picture.display_column(edit self, batch: Batch, index: Int, is_call: Bool = false) {
   require 0 <= index < batch.size
   proved require @is_up_to(batch, index)
-  proved require is_call or batch.is_quiet(index, index + 1, @settings.threshold)
+  proved require is_call != batch.is_quiet(index, index + 1, @settings.threshold)
   proved require is_call or @has_room_for(1)
   claim @ledger.end == batch.time_of(index + 1) and @ring.end == old @ring.end + 1
   claim @recorded == old @recorded + [batch.entries()[index]]
@@ -377,15 +382,14 @@ fn Picture.display_column(edit self, batch: Batch, index: Int, is_call: Bool = f
 
   end = batch.time_of(index + 1)
   levels = batch.columns(index, index + 1)
+  threshold = @settings.threshold
   @scale.paint(levels, edit @canvas)
   strip = Strip { kind: :sound, start: @ledger.end, end }
   @ring.push(strip, @canvas)
   @ledger.advance(:sound, end)
   if is_call {
     @silence = Silence { position: @ring.end }
-    @pass_list.add_loud(
-      passes.of_column(strip, @ring.end - 1, levels, @settings.band, @settings.threshold)
-    )
+    @pass_list.add_loud(passes.of_column(strip, @ring.end - 1, levels, @settings.band, threshold))
   } else {
     @silence.size += 1
     @pass_list.add_quiet(end)
@@ -394,10 +398,17 @@ fn Picture.display_column(edit self, batch: Batch, index: Int, is_call: Bool = f
   @recorded = proof_only(@recorded + [batch.entries()[index]])
   proof {
     spec column = Drawn { strip, pixels: @canvas }
+    spec entry = batch.entries()[index]
     batch.entry_at(index)
     recording.paints(@canvas, levels, @scale.rows)
-    recording.add_column((old self).scene(), column, batch.entries()[index])
+    recording.add_column((old self).scene(), column, entry)
     timeline.add_column(old @ring.drawn, old @ledger, @ledger, column, @settings.gap_width)
+    spec before = old @pass_list.all
+    if is_call {
+      passes.add_loud(@pass_list.all, before, old @recorded, entry, old @ring.end, threshold)
+    } else {
+      passes.add_quiet(@pass_list.all, before, old @recorded, [entry], threshold)
+    }
   }
 }
 
@@ -511,6 +522,7 @@ fn Picture.fold(edit self, batch: Batch, from: Int, to: Int, kept: Int = 0) {
     spec width = @settings.gap_width
     recording.add_fold((old self).scene(), gap, gap_from, gap_to, width, later, base)
     timeline.add_fold(old @ring.drawn, old @ledger, @ledger, gap, gap_from, gap_to, width)
+    passes.add_quiet(@pass_list.all, old @pass_list.all, old @recorded, later, @settings.threshold)
   }
 }
 

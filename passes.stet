@@ -1,6 +1,9 @@
 // Groups a night's loud columns into bat passes, and keeps them all.
 
+part proofs/passes
+
 import ./peaks
+import ./recording { Entry }
 import ./ring { Drawn, Strip }
 import ./scale { Band }
 
@@ -91,6 +94,7 @@ pub fn PassList.add_loud(edit self, column: Pass) {
   proved require column.first_position == column.last_position
   proved require every pass in @all { pass.last_position < column.first_position }
   claim @end == column.end and @keeps_closed_of(old self)
+  claim takes_in(@all, old @all, column.start, column.end, column.last_position)
 
   if @is_latest_open() {
     @all[@all.size - 1].join(column)
@@ -130,16 +134,6 @@ pub fn PassList.count_before(self, time: Moment) -> Int {
   @all.partition_point(pass => pass.start < time)
 }
 
-// Whether two lists' passes have the same times and positions.
-pub spec fn has_same_bounds(after: [Pass], before: [Pass]) -> Bool {
-  after.size == before.size and every i, pass in after {
-    pass.start == before[i].start
-      and pass.end == before[i].end
-      and pass.first_position == before[i].first_position
-      and pass.last_position == before[i].last_position
-  }
-}
-
 // Whether each pass's positions are before `limit`, and are columns at full width that have its
 // start and its end.
 pub spec fn are_placed(passes: [Pass], drawn: [Drawn], limit: Int) -> Bool {
@@ -152,4 +146,19 @@ pub spec fn are_placed(passes: [Pass], drawn: [Drawn], limit: Int) -> Bool {
       and drawn[pass.last_position].strip.kind is :sound
       and drawn[pass.last_position].strip.end == pass.end
   }
+}
+
+// Whether every loud column is in a pass, and every pass begins and ends with a loud column.
+pub spec fn are_of(passes: [Pass], entries: [Entry], threshold: u8) -> Bool {
+  opaque
+
+  (every entry in entries {
+    if entry.is_loud(threshold) {
+      any pass in passes { pass.start <= entry.start and entry.end <= pass.end }
+    }
+  })
+    and every pass in passes {
+      (any entry in entries { entry.is_loud(threshold) and entry.start == pass.start })
+        and any entry in entries { entry.is_loud(threshold) and entry.end == pass.end }
+    }
 }

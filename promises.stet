@@ -1,5 +1,5 @@
-// What NOTES.md's rules 1, 2, 4 and 5 promise a surveyor. Nothing calls these, and each is proved
-// of any picture, whatever it was given.
+// What NOTES.md's rules 1, 2, 4, 5 and 7 promise a surveyor. Nothing calls these, and each is
+// proved of any picture, whatever it was given.
 
 part of batview
 
@@ -83,6 +83,21 @@ internal proof fn a_click_finds_the_strongest_level(
   } by {
     if entry.overlaps(strip) { recording.shown_at(picture.scene(), view.left + x, entry) }
   }
+}
+
+// No call goes uncounted, or is counted in two passes.
+internal proof fn a_call_is_in_one_pass(picture: Picture, call: Entry) {
+  require picture.recorded.has(call)
+  require any level in call.levels { level >= picture.settings.threshold }
+
+  spec all = picture.passes()
+  claim any i, pass in all {
+    pass.start <= call.start < call.end <= pass.end
+      and every j, other in all { j == i or other.end <= call.start or call.end <= other.start }
+  }
+
+  prove call.start < call.end by { unfold picture.scene().is_faithful() }
+  unfold passes.are_of(all, picture.recorded, picture.settings.threshold)
 }
 
 // Returns the position of a pixel column that shows an entry.

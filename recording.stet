@@ -12,6 +12,8 @@ pub spec data Entry { start: Moment, end: Moment, levels: List<u8> }
 
 pub spec fn Entry.is_hole(self) -> Bool { @levels.size == 0 }
 
+pub spec fn Entry.is_loud(self, threshold: u8) -> Bool { not is_below(@levels, threshold) }
+
 pub spec fn Entry.overlaps(self, strip: Strip) -> Bool { @start < strip.end and strip.start < @end }
 
 // Returns the hole between two times, if there is one.
