@@ -256,8 +256,23 @@ pub fn Picture.column(self, position: Int) -> [u8] {
 // Returns the position of the pixel column that covers a time, which for a gap is its first that's
 // still in the history. It returns none if the time is outside the recording, or has scrolled away.
 pub fn Picture.position_at(self, time: Moment) -> Int? {
+  claim (result is not none)
+    == any position in @first()..@end() { @strip(position).start <= time < @strip(position).end }
+  claim if result is some(position) {
+    @first() <= position < @end()
+      and @strip(position).start <= time < @strip(position).end
+      and every earlier in @first()..position { @strip(earlier).end <= time }
+  }
+
+  proof timeline.is_in_order(@ring.drawn, @ledger.start, @ledger.end)
   var low = @first(), high = @end()
   while low < high {
+    invariant @first() <= low <= high <= @end()
+    invariant every position in 0..@end() {
+      (position < @first() or position >= low or @ring.drawn[position].strip.end <= time)
+        and (position < high or time < @ring.drawn[position].strip.end)
+    }
+
     middle = low + (high - low) / 2
     if @strip(middle).end <= time { low = middle + 1 } else { high = middle }
   }

@@ -32,16 +32,26 @@ pub fn Picture.activity(self, start: Moment, end: Moment) -> Activity fails Back
 
 // Returns the first pass that starts strictly after a time.
 pub fn Picture.pass_after(self, time: Moment) -> Pass? {
+  claim identical(result, @passes().first_where(pass => pass.start > time))
+
   @passes().get(@passes().partition_point(pass => pass.start <= time))
 }
 
 // Returns the last pass that starts strictly before a time.
 pub fn Picture.pass_before(self, time: Moment) -> Pass? {
+  claim identical(result, @passes().last_where(pass => pass.start < time))
+
   @passes().get(@pass_list.count_before(time) - 1)
 }
 
 // Returns the pass that a pixel column lies in, which may be on a gap inside it.
 pub fn Picture.pass_at(self, position: Int) -> Pass? {
+  claim never panics
+  claim identical(
+    result,
+    @passes().first_where(pass => pass.first_position <= position <= pass.last_position),
+  )
+
   pass = try @passes().get(@passes().partition_point(pass => pass.last_position < position))
   if pass.first_position <= position { pass } else { none }
 }

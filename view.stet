@@ -69,6 +69,7 @@ pub fn View.locate(self, x: Int, y: Int) -> Spot? {
       and identical(spot.high_hz, @picture.rows()[y].high_hz)
       and (spot.level is none) == (spot.kind is :missing)
       and (spot.level is none or spot.level == @picture.column(at)[y])
+      and identical(spot.pass, @picture.pass_at(at))
   }
 
   position = try @position_at(x)

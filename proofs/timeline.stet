@@ -130,6 +130,26 @@ pub proof fn splits_at(drawn: [Drawn], start: Moment, end: Moment, at: Int) {
   }
 }
 
+pub proof fn is_in_order(drawn: [Drawn], start: Moment, end: Moment) {
+  require is_seamless(drawn, start, end)
+  claim every j, later in drawn {
+    every i in 0..j {
+      drawn[i].strip.start <= later.strip.start and drawn[i].strip.end <= later.strip.end
+    }
+  } by {
+    comes_before(drawn, start, end, i, j)
+  }
+}
+
+proof fn comes_before(drawn: [Drawn], start: Moment, end: Moment, from: Int, to: Int) {
+  require is_seamless(drawn, start, end), 0 <= from <= to < drawn.size
+  decreases to - from
+  claim drawn[from].strip.start <= drawn[to].strip.start
+    and drawn[from].strip.end <= drawn[to].strip.end
+
+  if from < to { comes_before(drawn, start, end, from + 1, to) }
+}
+
 proof fn never_goes_back(drawn: [Drawn], start: Moment, end: Moment, from: Int, to: Int) {
   require is_seamless(drawn, start, end), 0 <= from <= to <= drawn.size
   decreases to - from
