@@ -11,7 +11,7 @@ import ./holes { Holes }
 import ./ledger
 import ./passes { PassList }
 import ./peaks
-import ./recording { Entry, Scene, is_below }
+import ./recording { Entry, Scene, is_below, missing_before, recorded_before }
 import ./ring { Drawn, Ring }
 import ./scale { Scale }
 import ./timeline
@@ -143,6 +143,12 @@ pub type Picture {
 
   // Every loud column is in a pass, and every pass begins and ends with a loud column.
   claim passes.are_of(@pass_list.all, @recorded, @settings.threshold)
+
+  // The holes are those of the recording, and add up to the ledger's missing time.
+  claim @holes.are_of(@recorded) and @holes.end_by(@ledger.end)
+  claim every time: Moment {
+    if time >= @ledger.end { @holes.total_before(time) == @ledger.missing.micros() }
+  }
 
   // The settings and the rows never change, and nor does a column that has settled.
   claim every method {
@@ -375,6 +381,7 @@ pub fn Picture.mark_missing(edit self, until: Moment) fails BadInput {
     spec gap = Drawn { strip, pixels: @canvas }
     recording.add_hole((old self).scene(), gap, position, @settings.gap_width)
     timeline.add_hole(old @ring.drawn, old @ledger, @ledger, gap, position, @settings.gap_width)
+    @holes.add_missing(old @holes, old @recorded, old @ledger.end, until)
     spec later = recording.hole(old @ledger.end, until)
     passes.add_quiet(@pass_list.all, old @pass_list.all, old @recorded, later, @settings.threshold)
   }
@@ -418,6 +425,7 @@ fn Picture.display_column(edit self, batch: Batch, index: Int, is_call: Bool = f
     recording.paints(@canvas, levels, @scale.rows)
     recording.add_column((old self).scene(), column, entry)
     timeline.add_column(old @ring.drawn, old @ledger, @ledger, column, @settings.gap_width)
+    @holes.add_recorded(old @recorded, [entry])
     spec before = old @pass_list.all
     if is_call {
       passes.add_loud(@pass_list.all, before, old @recorded, entry, old @ring.end, threshold)
@@ -537,6 +545,7 @@ fn Picture.fold(edit self, batch: Batch, from: Int, to: Int, kept: Int = 0) {
     spec width = @settings.gap_width
     recording.add_fold((old self).scene(), gap, gap_from, gap_to, width, later, base)
     timeline.add_fold(old @ring.drawn, old @ledger, @ledger, gap, gap_from, gap_to, width)
+    @holes.add_recorded(old @recorded, later)
     passes.add_quiet(@pass_list.all, old @pass_list.all, old @recorded, later, @settings.threshold)
   }
 }

@@ -1,14 +1,32 @@
 // Keeps every stretch of missing time, since the ring forgets those that scroll away.
 
+part proofs/holes
+
+import ./recording { Entry, length_before }
+
 // The running total lets a search take the place of a sum.
 data Hole { start: Moment, end: Moment, missing_before: Duration }
 
 pub type Holes { all: List<Hole> = [] }
+  claim every hole in @all { hole.start < hole.end }
+  claim every j, later in @all {
+    every i in 0..j { @all[i].end < later.start }
+  }
+  claim every i, hole in @all {
+    hole.missing_before.micros() == if i == 0 { 0 } else { @all[i - 1].missing_by_end() }
+  }
+  claim every hole in @all { 0s <= hole.missing_before <= hole.start - @all[0].start }
 
 pub fn Holes.new() -> Holes { Holes {} }
 
 // Adds a hole that's later than all the others. If it touches the last, it only lengthens that.
 pub fn Holes.add(edit self, start: Moment, end: Moment) {
+  proved require start < end and @end_by(start)
+  claim @end_by(end)
+  claim every time: Moment {
+    @total_before(time) == (old self).total_before(time) + length_before(start, end, time)
+  }
+
   if @all.last()?.end == start {
     @all[@all.size - 1].end = end
   } else {
@@ -18,8 +36,24 @@ pub fn Holes.add(edit self, start: Moment, end: Moment) {
 
 // Returns how much of the time before a moment is missing.
 pub fn Holes.missing_before(self, time: Moment) -> Duration {
+  claim result.micros() == @total_before(time)
+
   count = @all.partition_point(hole => hole.start < time)
+  proof @adds_up(time, count, @all.size)
   if count == 0 { return 0s }
   hole = @all[count - 1]
   hole.missing_before + (min(time, hole.end) - hole.start)
+}
+
+pub spec fn Holes.end_by(self, time: Moment) -> Bool {
+  every hole in @all { hole.end <= time }
+}
+
+// Whether the holes have the same missing time as the recording, up to any moment.
+pub spec fn Holes.are_of(self, entries: [Entry]) -> Bool {
+  opaque
+
+  every time: Moment {
+    @total_before(time) == recording.missing_before(entries, time)
+  }
 }

@@ -131,6 +131,9 @@ fn PassList.is_latest_open(self) -> Bool { @all.last() is some(latest) and lates
 
 // Returns how many passes start before a time.
 pub fn PassList.count_before(self, time: Moment) -> Int {
+  claim result == @all.count(pass => pass.start < time)
+  claim every i, pass in @all { (pass.start < time) == (i < result) }
+
   @all.partition_point(pass => pass.start < time)
 }
 

@@ -1,4 +1,4 @@
-// What NOTES.md's rules 1, 2, 4, 5 and 7 promise a surveyor. Nothing calls these, and each is
+// What NOTES.md's rules 1, 2, 4, 5, 7 and 9 promise a surveyor. Nothing calls these, and each is
 // proved of any picture, whatever it was given.
 
 part of batview
@@ -98,6 +98,56 @@ internal proof fn a_call_is_in_one_pass(picture: Picture, call: Entry) {
 
   prove call.start < call.end by { unfold picture.scene().is_faithful() }
   unfold passes.are_of(all, picture.recorded, picture.settings.threshold)
+}
+
+// However the night is cut into periods, they add up to its passes and to the ledger's totals.
+internal proof fn periods_add_up(picture: Picture, cuts: [Moment], periods: [Activity]) {
+  require cuts.size == periods.size + 1
+  require cuts[0] <= picture.ledger.start, cuts[periods.size] >= picture.ledger.end
+  require every i, period in periods {
+    cuts[i] <= cuts[i + 1] and period == picture.activity(cuts[i], cuts[i + 1])
+  }
+
+  spec ledger = picture.ledger
+  claim periods.sum(period => period.pass_count) == picture.passes().size
+  claim periods.sum(period => period.recorded.micros())
+    == (ledger.displayed + ledger.silent).micros()
+  claim periods.sum(period => period.missing.micros()) == ledger.missing.micros()
+
+  spec first = cuts[0]
+  spec last = cuts[periods.size]
+  periods_join(picture, cuts, periods)
+  unfold picture.scene().is_faithful()
+  unfold picture.holes.are_of(picture.recorded)
+  recording.shares_out(picture.recorded, ledger.start, ledger.end, first)
+  recording.shares_out(picture.recorded, ledger.start, ledger.end, last)
+  prove every pass in picture.passes() { first <= pass.start < last } by {
+    unfold passes.are_of(picture.passes(), picture.recorded, picture.settings.threshold)
+  }
+}
+
+// Periods that follow each other add up to the one from the first cut to the last.
+proof fn periods_join(picture: Picture, cuts: [Moment], periods: [Activity]) {
+  require cuts.size == periods.size + 1
+  require every i, period in periods {
+    cuts[i] <= cuts[i + 1] and period == picture.activity(cuts[i], cuts[i + 1])
+  }
+
+  decreases periods.size
+
+  spec first = cuts[0]
+  spec last = cuts[periods.size]
+  claim first <= last
+  claim periods.sum(period => period.pass_count)
+    == picture.passes().count(pass => first <= pass.start < last)
+  claim periods.sum(period => period.recorded.micros())
+    == recorded_before(picture.recorded, last) - recorded_before(picture.recorded, first)
+  claim periods.sum(period => period.missing.micros())
+    == missing_before(picture.recorded, last) - missing_before(picture.recorded, first)
+
+  if periods.size > 0 {
+    periods_join(picture, cuts[..periods.size], periods[..periods.size - 1])
+  }
 }
 
 // Returns the position of a pixel column that shows an entry.

@@ -47,6 +47,29 @@ pub spec fn partway(start: Moment, end: Moment, done: Int, count: Int) -> Moment
   }
 }
 
+// Returns how many of the microseconds from start to end are before a time.
+pub spec fn length_before(start: Moment, end: Moment, time: Moment) -> Int {
+  max(min(end, time).micros() - start.micros(), 0)
+}
+
+// Returns the microseconds of holes before a time.
+pub spec fn missing_before(entries: [Entry], time: Moment) -> Int {
+  entries.sum(entry => if entry.is_hole() {
+    length_before(entry.start, entry.end, time)
+  } else {
+    0
+  })
+}
+
+// Returns the microseconds of columns before a time.
+pub spec fn recorded_before(entries: [Entry], time: Moment) -> Int {
+  entries.sum(entry => if entry.is_hole() {
+    0
+  } else {
+    length_before(entry.start, entry.end, time)
+  })
+}
+
 pub spec fn is_within(entries: [Entry], start: Moment, end: Moment) -> Bool {
   every entry in entries { start <= entry.start < entry.end <= end }
 }

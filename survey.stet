@@ -20,7 +20,23 @@ pub fn Picture.passes(self) -> [Pass] { @pass_list.all }
 
 // Returns the activity from start up to but not including end.
 pub fn Picture.activity(self, start: Moment, end: Moment) -> Activity fails BackwardPeriod {
+  claim fails == (end < start)
+  claim if succeeds {
+    result.pass_count == @passes().count(pass => start <= pass.start < end)
+      and result.recorded.micros()
+        == recorded_before(@recorded, end) - recorded_before(@recorded, start)
+      and result.missing.micros()
+        == missing_before(@recorded, end) - missing_before(@recorded, start)
+  }
+
   if end < start { fail BackwardPeriod {} }
+
+  proof {
+    unfold @scene().is_faithful()
+    unfold @holes.are_of(@recorded)
+    recording.shares_out(@recorded, @ledger.start, @ledger.end, start)
+    recording.shares_out(@recorded, @ledger.start, @ledger.end, end)
+  }
 
   missing = @holes.missing_before(end) - @holes.missing_before(start)
   Activity {

@@ -191,3 +191,17 @@ pub proof fn has_entry_at(entries: [Entry], start: Moment, end: Moment, time: Mo
     has_entry_at(entries[..entries.size - 1], start, last.start, time)
   }
 }
+
+// The time before any moment of a recording is either recorded or missing.
+pub proof fn shares_out(entries: [Entry], start: Moment, end: Moment, time: Moment) {
+  require is_unbroken(entries, start, end), every entry in entries { entry.start < entry.end }
+  decreases entries.size
+  claim start <= end
+  claim recorded_before(entries, time) + missing_before(entries, time)
+    == length_before(start, end, time)
+  claim recorded_before(entries, time) >= 0 and missing_before(entries, time) >= 0
+
+  if entries.size > 0 {
+    shares_out(entries[..entries.size - 1], start, entries[entries.size - 1].start, time)
+  }
+}

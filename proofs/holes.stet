@@ -1,0 +1,44 @@
+// Why the running totals give the time that's missing from the recording.
+
+part of holes
+
+spec fn Hole.missing_by_end(self) -> Int { @missing_before.micros() + (@end - @start).micros() }
+
+pub spec fn Holes.total_before(self, time: Moment) -> Int { sum_before(@all, time) }
+
+spec fn sum_before(holes: [Hole], time: Moment) -> Int {
+  holes.sum(hole => length_before(hole.start, hole.end, time))
+}
+
+// Of the first `size` holes, only the `count` that start before a time add to its total, and only
+// the last of those can be cut short.
+proof fn Holes.adds_up(self, time: Moment, count: Int, size: Int) {
+  require 0 <= count <= size <= @all.size
+  require every i in 0..size { (@all[i].start < time) == (i < count) }
+  decreases size
+  claim sum_before(@all[..size], time)
+    == if count == 0 {
+      0
+    } else {
+      @all[count - 1].missing_before.micros()
+        + length_before(@all[count - 1].start, @all[count - 1].end, time)
+    }
+
+  if size > 0 { @adds_up(time, min(count, size - 1), size - 1) }
+}
+
+pub proof fn Holes.add_recorded(self, entries: [Entry], later: [Entry]) {
+  require @are_of(entries), every entry in later { not entry.is_hole() }
+  claim @are_of(entries + later)
+
+  prove every time: Moment { recording.missing_before(later, time) == 0 }
+}
+
+pub proof fn Holes.add_missing(self, before: Holes, entries: [Entry], start: Moment, end: Moment) {
+  require before.are_of(entries), start < end
+  require every time: Moment {
+    @total_before(time) == before.total_before(time) + length_before(start, end, time)
+  }
+
+  claim @are_of(entries + recording.hole(start, end))
+}
