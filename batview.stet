@@ -273,7 +273,6 @@ pub fn Picture.position_at(self, time: Moment) -> Int? {
   proof timeline.is_in_order(@ring.drawn, @ledger.start, @ledger.end)
   var low = @first(), high = @end()
   while low < high {
-    invariant @first() <= low <= high <= @end()
     invariant every position in 0..@end() {
       (position < @first() or position >= low or @ring.drawn[position].strip.end <= time)
         and (position < high or time < @ring.drawn[position].strip.end)
@@ -422,7 +421,7 @@ fn Picture.display_column(edit self, batch: Batch, index: Int, is_call: Bool = f
     spec column = Drawn { strip, pixels: @canvas }
     spec entry = batch.entries()[index]
     batch.entry_at(index)
-    recording.paints(@canvas, levels, @scale.rows)
+    recording.paints(@canvas, levels, @scale.rows)  // Each pixel is its row's strongest level.
     recording.add_column((old self).scene(), column, entry)
     timeline.add_column(old @ring.drawn, old @ledger, @ledger, column, @settings.gap_width)
     @holes.add_recorded(old @recorded, [entry])
@@ -458,6 +457,7 @@ fn Picture.display(edit self, batch: Batch, from: Int, to: Int) {
   claim @ledger.missing == old @ledger.missing and @ledger.start == old @ledger.start
 
   for index in from..to {
+    // Each column takes one more place in the same silence.
     invariant @ring.end == old @ring.end + index - from
       and @silence.position == old @silence.position
     invariant @recorded == old @recorded + batch.entries()[from..index]

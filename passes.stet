@@ -9,10 +9,10 @@ import ./scale { Band }
 
 // A series of loud columns, each of which starts less than one pause after the one before it ends.
 pub data Pass {
-  start: Moment,        // when its first loud column starts
-  end: Moment,          // when its last loud column ends
-  first_position: Int,  // where those two columns are, even if they've scrolled away
-  last_position: Int,
+  start: Moment,         // when its first loud column starts
+  end: Moment,           // when its last loud column ends
+  first_position: Int,   // where the first is, even if it has scrolled away
+  last_position: Int,    // where the last is
   pulse_count: Int,      // runs of loud columns with no time between them
   low_hz: F64,           // the bottom of the lowest bin that reached the threshold
   high_hz: F64,          // the top of the highest

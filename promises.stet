@@ -95,9 +95,6 @@ internal proof fn a_call_is_in_one_pass(picture: Picture, call: Entry) {
     pass.start <= call.start < call.end <= pass.end
       and every j, other in all { j == i or other.end <= call.start or call.end <= other.start }
   }
-
-  prove call.start < call.end by { unfold picture.scene().is_faithful() }
-  unfold passes.are_of(all, picture.recorded, picture.settings.threshold)
 }
 
 // However the night is cut into periods, they add up to its passes and to the ledger's totals.
@@ -118,7 +115,6 @@ internal proof fn periods_add_up(picture: Picture, cuts: [Moment], periods: [Act
   spec last = cuts[periods.size]
   periods_join(picture, cuts, periods)
   unfold picture.scene().is_faithful()
-  unfold picture.holes.are_of(picture.recorded)
   recording.shares_out(picture.recorded, ledger.start, ledger.end, first)
   recording.shares_out(picture.recorded, ledger.start, ledger.end, last)
   prove every pass in picture.passes() { first <= pass.start < last } by {

@@ -32,8 +32,6 @@ pub fn Picture.activity(self, start: Moment, end: Moment) -> Activity fails Back
   if end < start { fail BackwardPeriod {} }
 
   proof {
-    unfold @scene().is_faithful()
-    unfold @holes.are_of(@recorded)
     recording.shares_out(@recorded, @ledger.start, @ledger.end, start)
     recording.shares_out(@recorded, @ledger.start, @ledger.end, end)
   }

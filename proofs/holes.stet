@@ -30,8 +30,6 @@ proof fn Holes.adds_up(self, time: Moment, count: Int, size: Int) {
 pub proof fn Holes.add_recorded(self, entries: [Entry], later: [Entry]) {
   require @are_of(entries), every entry in later { not entry.is_hole() }
   claim @are_of(entries + later)
-
-  prove every time: Moment { recording.missing_before(later, time) == 0 }
 }
 
 pub proof fn Holes.add_missing(self, before: Holes, entries: [Entry], start: Moment, end: Moment) {

@@ -124,10 +124,6 @@ pub proof fn splits_at(drawn: [Drawn], start: Moment, end: Moment, at: Int) {
   claim every position in at..=drawn.size {
     time_at(drawn, at, end) <= time_at(drawn, position, end)
   }
-
-  prove every position in 0..at { drawn[position].strip.end <= time_at(drawn, at, end) } by {
-    ends_by(drawn, start, end, position, at)
-  }
 }
 
 pub proof fn is_in_order(drawn: [Drawn], start: Moment, end: Moment) {
@@ -136,18 +132,7 @@ pub proof fn is_in_order(drawn: [Drawn], start: Moment, end: Moment) {
     every i in 0..j {
       drawn[i].strip.start <= later.strip.start and drawn[i].strip.end <= later.strip.end
     }
-  } by {
-    comes_before(drawn, start, end, i, j)
   }
-}
-
-proof fn comes_before(drawn: [Drawn], start: Moment, end: Moment, from: Int, to: Int) {
-  require is_seamless(drawn, start, end), 0 <= from <= to < drawn.size
-  decreases to - from
-  claim drawn[from].strip.start <= drawn[to].strip.start
-    and drawn[from].strip.end <= drawn[to].strip.end
-
-  if from < to { comes_before(drawn, start, end, from + 1, to) }
 }
 
 proof fn never_goes_back(drawn: [Drawn], start: Moment, end: Moment, from: Int, to: Int) {
@@ -156,16 +141,6 @@ proof fn never_goes_back(drawn: [Drawn], start: Moment, end: Moment, from: Int, 
   claim time_at(drawn, from, end) <= time_at(drawn, to, end)
 
   if from < to { never_goes_back(drawn, start, end, from + 1, to) }
-}
-
-proof fn ends_by(drawn: [Drawn], start: Moment, end: Moment, position: Int, at: Int) {
-  require is_seamless(drawn, start, end),
-    0 <= position < at <= drawn.size,
-    not continues_gap(drawn, at)
-  decreases at - position
-  claim drawn[position].strip.end <= time_at(drawn, at, end)
-
-  if position + 1 < at { ends_by(drawn, start, end, position + 1, at) }
 }
 
 proof fn totals_of_gap(drawn: [Drawn], gap: Drawn) {
