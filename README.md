@@ -1,5 +1,5 @@
 # batview
-Paints a night of bat recordings as a scrolling sound picture, without the silence. You give it timestamped columns of energy by frequency. It keeps each call at full width on a logarithmic frequency scale, folds long silences into narrow blue gaps, and marks missing data with stripes. It draws the result with a time ruler, and translates a click back to time and frequency. The pixels live in a circular buffer of fixed size, and the package reads no file and no clock.
+Paints a night of bat recordings as a scrolling sound picture, without the silence. You give it timestamped columns of energy by frequency. It keeps each call at full width on a logarithmic frequency scale, folds long silences into narrow blue gaps, and marks missing data with stripes. It draws the result with a time ruler, and translates a click back to time and frequency. It also lists the night's bat passes, counts them and jumps to them. The pixels live in a circular buffer of fixed size, and the package reads no file and no clock.
 
 ## Using it
 Add the package with `stet add DIR survey/batview`, where DIR is this folder.
@@ -26,10 +26,18 @@ fn main() {
   if view.locate(779, 144) is some(spot) {
     Console.print("{spot.start} at {(spot.low_hz / 1000.0).to_fixed(0)} kHz")
   }
+
+  // This prints "2027-07-01T22:00:00.400Z: 1 pulse", and then "1 pass in 1s".
+  for pass in picture.passes() {
+    Console.print("{pass.start}: {pass.pulse_count.with_noun("pulse", "pulses")}")
+  }
+
+  hour = picture.activity(dusk, dusk + 1h)
+  Console.print("{hour.pass_count.with_noun("pass", "passes")} in {hour.recorded}")
 }
 ```
 
-demo/main.stet is a longer program, which starts from decibels and saves its picture as night.bmp. Run it with `stet build demo/main.stet -o tmp/demo && tmp/demo`.
+demo/main.stet is a longer program, which starts from decibels, saves its picture as night.bmp and prints its passes. Run it with `stet build demo/main.stet -o tmp/demo && tmp/demo`.
 
 | Call | What it does |
 |-|-|
@@ -38,13 +46,29 @@ demo/main.stet is a longer program, which starts from decibels and saves its pic
 | `picture.mark_missing(until)` | Marks time as missing without waiting for more columns. |
 | `picture.ledger` | Has the night's `displayed`, `silent` and `missing` time, with `folded()` and `elapsed()`. |
 | `picture.latest(width)`, `picture.view(left, width)` | Returns a window on the newest pixel columns, or on earlier ones. Positions run from `first()` to `end()`. |
-| `view.draw(edit rgba)`, `view.draw_ruler(edit rgba, utc_offset)` | Draws the picture, or the ruler of `ruler_height` rows that goes below it. |
-| `view.locate(x, y)` | Returns the times, frequencies and level that a pixel covers. |
-| `view.ticks(spacing)`, `picture.row_of(hz)`, `picture.column(position)`, `picture.strip(position)` | Give ticks, rows, raw levels and times, if you draw for yourself. A hole's levels are all 0, so check the strip's kind. Columns before `settled_end()` are final. |
+| `view.draw(edit rgba)`, `view.draw_ruler(edit rgba, utc_offset)` | Draws the picture, or the ruler of `ruler_height` rows that goes below it. The ruler has a green line under each pass, and its ticks go first to their starts. |
+| `view.locate(x, y)` | Returns the times, frequencies and level that a pixel covers, and the pass that it lies in, if any. |
+| `picture.passes()` | Returns all of the night's passes in order, including those that have scrolled away. |
+| `picture.activity(start, end)` | Returns how many passes begin in a period, and its `recorded` and `missing` time. A period that ends before it starts is refused. |
+| `picture.pass_after(time)`, `picture.pass_before(time)` | Return the nearest pass that starts strictly after or before a time, if any. |
+| `picture.position_at(time)` | Returns the position of the pixel column that covers a time, or none if that's outside the recording or has scrolled away. |
+| `view.ticks(spacing)`, `view.passes()`, `picture.pass_at(position)`, `picture.row_of(hz)`, `picture.column(position)`, `picture.strip(position)` | Give ticks, passes, rows, raw levels and times, if you draw for yourself. A hole's levels are all 0, so check the strip's kind. Columns before `settled_end()` are final. |
 
-Work out each batch's times from its sample count, and not from a clock that jitters. A batch that starts a microsecond late leaves a mark, and one that starts early is refused.
+A column is loud if any level is at or above the threshold. It joins the latest pass if it starts less than one `pause` after that pass ends, and otherwise begins a new one. A `Pass` has:
 
-Only the newest `history` pixel columns can be viewed, and older ones go without warning. The default can be filled by six seconds of steady calling. To keep a whole night, raise it, or save the columns up to `settled_end()` after each batch. For that, `history` has to hold a batch, `fold_after` and a gap together.
+| Field | Meaning |
+|-|-|
+| `start`, `end` | When its first loud column starts, and its last one ends. |
+| `first_position`, `last_position` | Where those two columns are. One that's before `picture.first()` has scrolled away. |
+| `pulse_count` | Its runs of loud columns with no time between them. |
+| `low_hz`, `high_hz` | The bottom of its lowest bin that reached the threshold, and the top of its highest. |
+| `peak_level`, `peak_hz` | Its strongest level, and the middle of the lowest bin that had it. |
+| `is_interrupted` | Whether some time is missing inside it, or less than one pause before or after it. |
+| `is_open` | Whether the picture ends less than one pause after it. Only an open pass can still change. |
+
+Work out each batch's times from its sample count, and not from a clock that jitters. A batch that starts a microsecond late leaves a mark and interrupts any pass near it, and one that starts early is refused.
+
+Only the newest `history` pixel columns can be viewed, and older ones go without warning. The default can be filled by six seconds of steady calling. Passes are always kept, but to keep a whole night's pixels, raise it, or save the columns up to `settled_end()` after each batch. For that, `history` has to hold a batch, `fold_after` and a gap together.
 
 | Setting | Default | Meaning |
 |-|-|-|
@@ -55,9 +79,10 @@ Only the newest `history` pixel columns can be viewed, and older ones go without
 | `fold_after` | 200 | A silence is folded once it has more columns than this. Each takes as much memory as one of `history`. |
 | `margin` | 8 | Quiet columns that stay at full width on each side of a folded silence. |
 | `gap_width` | 4 | Pixel columns for each gap. |
+| `pause` | 1 s | This much time with no loud column ends a pass. It has to be above zero. |
 
 ## Speed
-A twelve-hour night at 384 kHz, which is 65 million columns of 236 bins, takes about a second in batches of 1,500 columns, and 5 MB of memory. Converting it from decibels adds 3 seconds. It would take 15 seconds if it were all loud, and 22 if it came a column at a time. Each `push` during a folded silence rewrites the last margin, so give a wide margin large batches: a column at a time, a margin of 750 takes about 15 times as long as the default. Drawing 1920 by 256 pixels takes 0.2 ms. bench/main.stet measures the times.
+A twelve-hour night at 384 kHz, which is 65 million columns of 236 bins, takes about a second in batches of 1,500 columns, and 5 MB of memory. Converting it from decibels adds 3 seconds. It would take 18 seconds if it were all loud, and 22 if it came a column at a time. Each `push` during a folded silence rewrites the last margin, so give a wide margin large batches: a column at a time, a margin of 750 takes about 15 times as long as the default. Drawing 1920 by 256 pixels takes 0.2 ms. Each pass takes about 80 bytes and each hole 24, for the whole night. With 100,000 passes, the ruler takes 0.04 ms, and a click, a jump or a period about a microsecond or less. bench/main.stet measures the times.
 
 ## What's proved
 These hold for any settings and any run of calls that return. They compare the picture with all that it was given, and cover pixel columns that have since scrolled away.
@@ -67,19 +92,24 @@ These hold for any settings and any run of calls that return. They compare the p
 - **Time.** The pixel columns run from the ledger's start to its end, and each column or gap begins where the one before it ends. The ledger's displayed, silent and missing time are the totals of those three kinds, and add up to the elapsed time, to the microsecond.
 - **Missing data.** All skipped time is in a gap that's marked as missing, and no recorded time is. Holes that follow each other make one gap.
 - **Scrolling.** The buffer holds every position from `first()` to `end()`, even just after a fold, and `strip` and `column` return what was put there. Columns before `settled_end()` never change.
-- **Clicks.** `locate` never panics, and finds something exactly when the pixel is in the window and the history. It gives that column's kind and times, that row's frequencies, and the strongest level that was recorded there, or no level in a hole.
-- **Ticks.** Each is on a column at full width, and gives a time inside it. They're in order, and at least `spacing` apart.
-- **Refusals.** `push` refuses input exactly when it isn't whole columns, gives them under a microsecond each, or starts before the picture's end. `mark_missing` refuses exactly a time before that end, and `convert` exactly a NaN. A refusal changes nothing, and one for an overlap gives the picture's end.
+- **Clicks.** `locate` never panics, and finds something exactly when the pixel is in the window and the history. It gives that column's kind and times, that row's frequencies, and the strongest level that was recorded there, or no level in a hole. It also gives the pass whose positions include that column, if there is one.
+- **Ticks.** Each is on a column at full width, and gives a time inside it, which is the column's start if the tick says that a pass starts or time resumes. They're in order, and at least `spacing` apart.
+- **Passes.** Every loud column is in exactly one pass, and every pass begins and ends with a loud column. A pass's positions are the pixel columns that have its start and its end. Passes are in order, and at least one pause apart. One is open exactly while the picture ends less than one pause after it, and once it isn't, it never changes or disappears.
+- **Activity.** A period has exactly the passes that begin in it, and exactly the recorded and missing time that lies in it. However the night is cut into periods, they add up to all its passes and to the ledger's recorded and missing time.
+- **Jumps.** `pass_after` and `pass_before` give the nearest pass that starts strictly after or before a time, or none if there isn't one. `position_at` gives the first pixel column in the history that covers a time, or none if there isn't one.
+- **Refusals.** `push` refuses input exactly when it isn't whole columns, gives them under a microsecond each, or starts before the picture's end. `mark_missing` refuses exactly a time before that end, `activity` exactly a period that ends before it starts, and `convert` exactly a NaN. A refusal changes nothing, and one for an overlap gives the picture's end.
 
 The claims are below `Picture` in batview.stet, on the functions that are named here, and in promises.stet.
 
 ## What's only tested
 - **Which quiet columns are folded:** that a silence folds once it's longer than `fold_after`, and keeps its margins. So it's also only tested that the picture doesn't depend on how columns were cut into batches. Random recordings are compared with a plain version, and with other cuts of themselves at whole milliseconds.
 - **Frequencies in hertz:** that rows are spaced logarithmically and get the bins that overlap them, and `row_of`. The proofs know a row only by its bins.
-- **Which ticks there are,** against a plain version, and that their times are round.
-- **The drawn image:** `draw`, the ruler with its labels, and the colors that tell a hole from a silence. The proofs stop at levels and kinds.
+- **The rest of a pass:** its pulses, its frequencies, its strongest level, whether it's interrupted, and that it never spans a whole pause. So it's also only tested that passes don't depend on the height, the history or the folds. Random nights are compared with a plain version.
+- **That `view.passes()` has just the passes in the window.**
+- **Which ticks there are,** and which of them say that a pass starts, against a plain version, and that their times are round.
+- **The drawn image:** `draw`, the ruler with its labels and lines, and the colors that tell a hole from a silence. The proofs stop at levels and kinds.
 - **The level** that an energy in decibels gets, and where `latest` puts its window.
 - **Which reason a refusal gives.**
-- **That `push`, `mark_missing`, `convert`, `ticks` and drawing don't panic,** on valid input or on input that they should refuse. Indexes, sizes and sums that aren't proved safe are checked at run time. A script runs a whole night, and finds every call again.
+- **That `push`, `mark_missing`, `convert`, `activity`, jumps, `ticks` and drawing don't panic,** on valid input or on input that they should refuse. Indexes, sizes and sums that aren't proved safe are checked at run time. A script runs a whole night, and finds every call again. Another counts a night of 100,000 passes, and jumps to each.
 
 A caller's mistake, such as an image buffer of the wrong size, panics.
