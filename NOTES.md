@@ -1,7 +1,7 @@
 # Notes
 
 ## Open questions
-None.
+- Should missing time interrupt a pass that the limit has already closed? With a limit of 2 s, record 0 to 2 all loud, and then nothing until 2.5. The ticket closes the pass at 2, and also keeps the rule that missing time less than one pause after a pass interrupts it. Doing both would change a closed pass, which rule 8 forbids. So the pass stays as it was reported, not interrupted. To flag it, either rule 8 has to let `is_interrupted` change, or the pass has to stay open for a pause longer.
 
 ## Rules that must always hold
 1. A call is never folded away. A column with any level at or above the threshold gets a pixel column to itself.
@@ -13,6 +13,8 @@ None.
 7. Every loud column is in exactly one pass, and every pass begins and ends with a loud column.
 8. A pass that's no longer open never changes or disappears.
 9. However the night is cut into periods, their passes, recorded time and missing time add up exactly to the night's.
+10. With a pass limit, every loud column in a pass starts less than the limit after that pass starts.
+11. The pass limit never changes the picture's pixels, or its totals of time.
 
 ## Other rules
 - A bin that overlaps a row at all counts toward it, so one bin can show in several rows.
@@ -24,16 +26,18 @@ None.
 - Every pixel column of a gap covers the whole gap. It shows each row's strongest level there, and a click gives the gap's start and end.
 - Holes that follow each other make one gap. A click on it has no level.
 - The times of columns inside a batch are rounded down to a microsecond. So if columns don't last whole microseconds, cutting the batches elsewhere can move a time by one.
-- Settings are refused if the band doesn't rise from above 0 Hz, if a fold could make a silence wider, or if the pause isn't above zero.
+- Settings are refused if the band doesn't rise from above 0 Hz, if a fold could make a silence wider, or if the pause or a pass limit isn't above zero. The limit may be shorter than the pause, or than a column.
 - Decibels outside the range take level 0 or 255. A NaN is refused.
-- A loud column joins the latest pass if it starts less than one pause after that pass ends, whether the time between was quiet or missing. A pass is open while the picture ends less than one pause after it.
-- A pass is interrupted if missing time lies inside it, or less than one pause before or after it. Time before the recording's start isn't missing.
+- A loud column joins the latest pass if it starts less than one pause after that pass ends, whether the time between was quiet or missing, and less than any limit after that pass starts. By default there's no limit.
+- The limit can cut a pulse, which then counts once in each pass. It never cuts a column, so a pass can run over by part of one.
+- A pass is open while the picture ends less than one pause after its end, and less than any limit after its start.
+- A pass is interrupted if missing time lies inside it, or less than one pause before or after it, except for missing time that begins once the limit has closed it. Time before the recording's start isn't missing.
 - Positions aside, passes don't depend on the height, the history or how silences fold. Scrolling loses no pass, and changes no period's activity.
 - A period counts the passes that begin in it, open or not. Time outside the recording is neither recorded nor missing, and a period that ends before it starts is refused.
 - A jump goes to a pass that starts strictly after or before the given time. A time in a gap is at the gap's first column that's still in the history.
 - A click anywhere from a pass's first position to its last gives that pass, on a gap too.
 - Ticks go first to the start of each pass, earliest first, then where time resumes, longest jump first, and then at round times where there's room. None is inside a gap. Gaps that touch make one jump, and a gap that has wholly scrolled out of the history no longer counts.
 - A tick at the start of a pass also says whether time resumes there.
-- The ruler draws a line under each pass, even if its start is out of view. The line hides no mark, tick or label.
+- The ruler draws a line under each pass, even if its start is out of view. The line is three pixels high, and hides no mark, tick or label.
 - The ruler's labels are cut to the millisecond, and one that would run off the right edge is left out.
 - A window is blank where it reaches past the history, with no line for a pass, and a click there finds nothing.
