@@ -41,9 +41,10 @@ pub data Settings {
   margin: u32 = 8,  // quiet columns that stay at full width on each side of a folded silence
   gap_width: Count = 4,  // pixel columns for each gap
   pause: Duration = 1s,  // This much time with no loud column ends a pass.
+  pass_limit: Duration? = none,  // A pass takes no column that starts this long after it does.
 }
 
-pub type BadSettings = bad_band | folds_too_soon | bad_pause
+pub type BadSettings = bad_band | folds_too_soon | bad_pause | bad_pass_limit
 
 BadSettings is Shown {
   fn text(self) -> Text {
@@ -51,6 +52,7 @@ BadSettings is Shown {
       :bad_band => "the band has to rise from above 0 Hz to a finite frequency"
       :folds_too_soon => "fold_after has to be at least gap_width plus two margins"
       :bad_pause => "the pause has to be above zero"
+      :bad_pass_limit => "the pass limit has to be above zero"
     }
   }
 }
@@ -139,6 +141,7 @@ pub type Picture {
 
   // The passes are up to date, and no fold or hole can move them.
   claim @pass_list.end == @ledger.end and @pass_list.pause == @settings.pause
+  claim @pass_list.limit == @settings.pass_limit
   claim passes.are_placed(@pass_list.all, @ring.drawn, @silence.position)
 
   // Every loud column is in a pass, and every pass begins and ends with a loud column.
@@ -191,7 +194,8 @@ pub fn Picture.new(settings: Settings, start: Moment) -> Picture fails BadSettin
   claim succeeds
     == (settings.band.is_valid()
       and settings.fold_after >= settings.gap_width + 2 * settings.margin
-      and settings.pause > 0s)
+      and settings.pause > 0s
+      and not (settings.pass_limit is some(limit) and limit <= 0s))
   claim if succeeds {
     identical(result.settings, settings)
       and result.recorded.size == 0
@@ -204,6 +208,7 @@ pub fn Picture.new(settings: Settings, start: Moment) -> Picture fails BadSettin
   // Otherwise a fold could make a silence wider.
   if settings.fold_after < settings.gap_width + 2 * Int(settings.margin) { fail :folds_too_soon }
   if settings.pause <= 0s { fail :bad_pause }
+  if settings.pass_limit is some(limit) and limit <= 0s { fail :bad_pass_limit }
 
   // A silence is shown at full width until it's long enough to fold, and then the picture shrinks.
   // The spare columns keep the history that comes back into view.
@@ -214,7 +219,7 @@ pub fn Picture.new(settings: Settings, start: Moment) -> Picture fails BadSettin
     scale: Scale.new(settings.band, settings.height),
     ring: Ring.new(capacity, settings.height),
     silence: Silence { position: 0 },
-    pass_list: PassList.new(settings.pause, start),
+    pass_list: PassList.new(settings.pause, settings.pass_limit, start),
     holes: Holes.new(),
     canvas: List.filled(settings.height, u8(0)),
     bin_peaks: List.filled(settings.band.bin_count, u8(0)),

@@ -137,6 +137,7 @@ test "a refusal says what's wrong" {
   expect "{BadSettings.folds_too_soon}"
     == "fold_after has to be at least gap_width plus two margins"
   expect "{BadSettings.bad_pause}" == "the pause has to be above zero"
+  expect "{BadSettings.bad_pass_limit}" == "the pass limit has to be above zero"
   expect "{BackwardPeriod {}}" == "the period ends before it starts"
 }
 
@@ -144,5 +145,5 @@ test "the default settings are those in the README" {
   defaults = Settings { band: tiny.band, threshold: 100 }
   expect defaults
     == Settings { ..defaults, height: 256, history: 8192, fold_after: 200, margin: 8, gap_width: 4 }
-  expect defaults.pause == 1s
+  expect defaults.pause == 1s and defaults.pass_limit is none
 }

@@ -7,7 +7,8 @@ import ./recording { Entry }
 import ./ring { Drawn, Strip }
 import ./scale { Band }
 
-// A series of loud columns, each of which starts less than one pause after the one before it ends.
+// A series of loud columns, each of which starts less than one pause after the one before it ends,
+// and less than any limit after the first starts.
 pub data Pass {
   start: Moment,         // when its first loud column starts
   end: Moment,           // when its last loud column ends
@@ -18,8 +19,8 @@ pub data Pass {
   high_hz: F64,          // the top of the highest
   peak_level: u8,        // its strongest level
   peak_hz: F64,          // the middle of the lowest bin that had that level
-  is_interrupted: Bool,  // Some time is missing inside it, or less than one pause from it.
-  is_open: Bool,         // The picture ends less than one pause after it, so it may still change.
+  is_interrupted: Bool,  // Time is missing less than one pause before it, or while it was open.
+  is_open: Bool,         // Neither a pause nor the limit has ended it, so it may still change.
 }
 
 // Returns the pass that a loud column makes by itself.
@@ -54,28 +55,50 @@ fn Pass.join(edit self, column: Pass) {
   }
 }
 
+// Closes the pass if the recording has reached a whole pause after its end, or the limit after its
+// start.
+fn Pass.close_if_over(edit self, now: Moment, pause: Duration, limit: Duration?) {
+  if now - @end >= pause or (limit is some(longest) and now - @start >= longest) {
+    @is_open = false
+  }
+}
+
 // The passes of a recording, in order. It has to be told of all the time, whether that's loud,
 // quiet or missing.
 pub type PassList {
   pub readonly pause: Duration,
+  pub readonly limit: Duration?,
   pub readonly all: List<Pass> = [],
   last_hole_end: Moment? = none,
 
   // How far the recording has got. This is only kept in proofs.
   pub readonly end: ProofOnly<Moment>,
 }
-  claim @pause > 0s
+  claim @pause > 0s and is_under(0s, @limit)
   claim every pass in @all {
     pass.start < pass.end <= @end and pass.first_position <= pass.last_position
   }
 
-  // A pass is open until a pause has gone by, and the next starts no sooner.
-  claim every pass in @all { pass.is_open == (@end - pass.end < @pause) }
+  // A pass is open until a pause has gone by or the limit is reached, and the next starts no
+  // sooner.
+  claim every pass in @all {
+    pass.is_open == (@end - pass.end < @pause and is_under(@end - pass.start, @limit))
+  }
   claim every j, later in @all {
     every i in 0..j {
-      later.start - @all[i].end >= @pause and @all[i].last_position < later.first_position
+      (later.start - @all[i].end >= @pause or not is_under(later.start - @all[i].start, @limit))
+        and @all[i].end <= later.start
+        and @all[i].last_position < later.first_position
     }
   }
+
+// Whether a length of time is less than the limit, if there is one.
+spec fn is_under(length: Duration, limit: Duration?) -> Bool {
+  match limit {
+    some(longest) => length < longest
+    none => true
+  }
+}
 
 // Whether every pass that had closed is still there, and just as it was.
 pub spec fn PassList.keeps_closed_of(self, before: PassList) -> Bool {
@@ -83,10 +106,11 @@ pub spec fn PassList.keeps_closed_of(self, before: PassList) -> Bool {
     and every i, pass in before.all { pass.is_open or identical(@all[i], pass) }
 }
 
-pub fn PassList.new(pause: Duration, start: Moment) -> PassList {
+pub fn PassList.new(pause: Duration, limit: Duration?, start: Moment) -> PassList {
   require pause > 0s
+  proved require is_under(0s, limit)
 
-  PassList { pause, end: proof_only(start) }
+  PassList { pause, limit, end: proof_only(start) }
 }
 
 pub fn PassList.add_loud(edit self, column: Pass) {
@@ -103,6 +127,7 @@ pub fn PassList.add_loud(edit self, column: Pass) {
     @all.push(Pass { ..column, is_interrupted })
   }
 
+  @all[@all.size - 1].close_if_over(column.end, @pause, @limit)
   @end = proof_only(column.end)
 }
 
@@ -110,11 +135,7 @@ pub fn PassList.add_quiet(edit self, until: Moment) {
   proved require until >= @end
   claim @end == until and @keeps_closed_of(old self) and has_same_bounds(@all, old @all)
 
-  if @is_latest_open() {
-    edit latest = @all[@all.size - 1]
-    latest.is_open = until - latest.end < @pause
-  }
-
+  if @is_latest_open() { @all[@all.size - 1].close_if_over(until, @pause, @limit) }
   @end = proof_only(until)
 }
 
@@ -122,6 +143,7 @@ pub fn PassList.add_hole(edit self, until: Moment) {
   proved require until >= @end
   claim @end == until and @keeps_closed_of(old self) and has_same_bounds(@all, old @all)
 
+  // A pass that the limit has closed may be less than a pause ago, but it must never change.
   if @is_latest_open() { @all[@all.size - 1].is_interrupted = true }
   @last_hole_end = until
   @add_quiet(until)

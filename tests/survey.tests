@@ -210,3 +210,113 @@ test "the ruler draws a line under a pass, even when its start is out of view" {
   expect underlined(picture.view(6, 100)) == [6, 7, 8, 9, 10]
   expect underlined(picture.view(6, 2)) == [6, 7]
 }
+
+const limited = Settings { ..usual, pass_limit: 2s }
+
+// Every column before a time is loud.
+fn loud_until(end: Int) -> List<Call> { List.filled_by(end / 100, i => Call { at: 100 * i }) }
+
+// A bat feeds for the first five seconds of seven.
+fn feeding(settings: Settings = limited, is_singly: Bool = false) -> Picture {
+  var picture = Picture.new(settings, ms(0))
+  step = if is_singly { 100 } else { 7000 }
+  for at in 0..7000 by step { record(edit picture, at, at + step, loud_until(5000)) }
+  picture
+}
+
+test "the limit cuts steady calling into passes, whatever the history and the batches" {
+  picture = feeding(Settings { ..limited, history: each(100, 2) }, each(false, true))
+  expect outline(picture) == [(0, 2000, 1), (2000, 4000, 1), (4000, 5000, 1)]
+  expect states(picture) == [(false, false), (false, false), (false, false)]
+  expect picture.passes().map(pass => (pass.first_position, pass.last_position))
+    == [(0, 19), (20, 39), (40, 49)]
+  expect picture.passes() == feeding().passes()
+}
+
+test "with no limit, steady calling is one pass" {
+  expect outline(feeding(usual)) == [(0, 5000, 1)]
+}
+
+test "each pass that the limit makes has its own pulses, range and strongest level" {
+  calls = loud([1000, 1800, 2600, 4200, 5000]) + [Call { at: 3400, levels: [0, 0, 0, 200] }]
+  picture = recording(7000, calls, limited)
+  expect outline(picture) == [(1000, 2700, 3), (3400, 5100, 3)]
+  expect picture.passes().map(pass => (pass.low_hz, pass.high_hz, pass.peak_level, pass.peak_hz))
+    == [(40e3, 50e3, 150, 45e3), (40e3, 60e3, 200, 55e3)]
+}
+
+test "a column that starts at the limit begins a new pass, and one a microsecond under doesn't" {
+  calls = loud([0, 900, 1800, 2000])
+  expect outline(recording(4000, calls, limited)) == [(0, 1900, 3), (2000, 2100, 1)]
+  expect outline(recording(4000, calls, Settings { ..usual, pass_limit: 2s + 1us }))
+    == [(0, 2100, 4)]
+}
+
+test "a limit that's shorter than a column makes a pass of each, which is closed at once" {
+  settings = Settings { ..usual, pass_limit: 50ms }
+  expect outline(recording(4000, loud([0, 900, 1800, 2000]), settings))
+    == [(0, 100, 1), (900, 1000, 1), (1800, 1900, 1), (2000, 2100, 1)]
+  expect states(recording(100, loud([0]), settings)) == [(false, false)]
+}
+
+test "a limit has to be above zero" {
+  expect Picture.new(Settings { ..usual, pass_limit: each(0s, -1us) }, ms(0)) fails :bad_pass_limit
+  expect Picture.new(Settings { ..usual, pass_limit: 1us }, ms(0)) succeeds
+}
+
+test "a pass closes as soon as the picture reaches the limit, in a quiet column or a loud one" {
+  var quiet = recording(1900, loud_until(1900), limited), busy = copy quiet
+  expect states(quiet) == [(true, false)]
+  record(edit quiet, 1900, 2000)
+  expect outline(quiet) == [(0, 1900, 1)] and states(quiet) == [(false, false)]
+
+  record(edit busy, 1900, 2000, loud([1900]))
+  expect outline(busy) == [(0, 2000, 1)] and states(busy) == [(false, false)]
+  record(edit busy, 2000, 2100, loud([2000]))
+  expect outline(busy) == [(0, 2000, 1), (2000, 2100, 1)]
+  expect states(busy) == [(false, false), (true, false)]
+}
+
+test "a hole interrupts the pass that it's in, and one that the limit begins soon after" {
+  var picture = recording(1400, loud_until(5000), limited)
+  record(edit picture, 1500, 7000, loud_until(5000))
+  expect outline(picture) == [(0, 2000, 2), (2000, 4000, 1), (4000, 5000, 1)]
+  expect states(picture) == [(false, true), (false, true), (false, false)]
+}
+
+test "a hole that reaches the limit interrupts the pass, and closes it" {
+  var picture = recording(1900, loud_until(1900), limited)
+  picture.mark_missing(ms(2000))
+  expect states(picture) == [(false, true)]
+}
+
+// See the open question in NOTES.md.
+test "a hole doesn't change a pass that the limit has closed, even less than a pause after it" {
+  var picture = recording(2000, loud_until(each(1900, 2000)), limited)
+  reported = picture.passes()[0]
+  record(edit picture, 2500, 2600, loud([2500]))
+  expect picture.passes()[0] == reported
+  expect states(picture) == [(false, false), (true, true)]
+}
+
+test "the longest limit doesn't close a pass at the latest possible time" {
+  latest = try Moment.checked_from_micros(1 << 59)
+  var picture = Picture.new(Settings { ..usual, pass_limit: 1us * (1 << 60) }, latest - 2us)
+  picture.push(latest - 2us, latest, List.filled(8, u8(200)))
+  expect states(picture) == [(true, false)]
+}
+
+test "activity, jumps, clicks and the ruler tell passes apart when they touch" {
+  picture = feeding()
+  expect picture.activity(ms(0), ms(2000)).pass_count == 1
+  expect picture.activity(ms(2000), ms(7000)).pass_count == 2
+  expect picture.pass_after(ms(0))?.start == ms(2000)
+  expect picture.pass_before(ms(4000))?.start == ms(2000)
+
+  view = picture.view(0, 54)
+  expect (try view.locate(19, 0)).pass == picture.passes()[0]
+  expect (try view.locate(20, 0)).pass == picture.passes()[1]
+  expect view.ticks(20).map(tick => (tick.x, tick.starts_pass))
+    == [(0, true), (20, true), (40, true)]
+  expect underlined(view) == List.filled_by(50, position => position)
+}
