@@ -1,5 +1,6 @@
 // Compares a picture's passes with a plain version, which keeps the whole recording and works them
-// out afresh. Times are in microseconds, and so short that they often differ by exactly one pause.
+// out afresh. Times are in microseconds, and so short that they often differ by exactly one pause,
+// or by the limit.
 import random
 
 import batview { Activity, Band, Pass, Picture, Settings }
@@ -28,10 +29,17 @@ fn Night.missing_times(self) -> List<Int> {
 }
 
 // The positions are left at 0, since this knows nothing of the layout.
-fn Night.passes(self, pause: Int) -> List<Pass> {
-  var groups = List<List<Column>>(), latest_end = 0
+fn Night.passes(self, pause: Int, limit: Int?) -> List<Pass> {
+  longest = limit else @end - @start + 1  // This is longer than the night.
+  var groups = List<List<Column>>(), latest_start = 0, latest_end = 0
   for column in @columns.filter(column => column.is_loud()) {
-    if groups.is_empty() or column.start - latest_end >= pause { groups.push([]) }
+    if groups.is_empty()
+        or column.start - latest_end >= pause
+        or column.start - latest_start >= longest {
+      groups.push([])
+      latest_start = column.start
+    }
+
     groups[groups.size - 1].push(column)
     latest_end = column.end
   }
@@ -43,6 +51,7 @@ fn Night.passes(self, pause: Int) -> List<Pass> {
     peak_level = group.flat_map(column => column.levels).max() else 0
     bins = [0, 1, 2, 3, 4].filter(bin => group.any(column => column.levels[bin] >= threshold))
     peak_bins = bins.filter(bin => group.any(column => column.levels[bin] == peak_level))
+    closing_time = min(end + pause, start + longest)  // Nothing from then on may change it.
     Pass {
       start: us(start),
       end: us(end),
@@ -53,8 +62,8 @@ fn Night.passes(self, pause: Int) -> List<Pass> {
       high_hz: F64(2000 + 1000 * bins[bins.size - 1]),
       peak_level,
       peak_hz: F64(1500 + 1000 * peak_bins[0]),
-      is_interrupted: missing.any(time => start - pause <= time < end + pause),
-      is_open: @end < end + pause,
+      is_interrupted: missing.any(time => start - pause <= time < closing_time),
+      is_open: @end < closing_time,
     }
   })
 }
@@ -83,7 +92,10 @@ fn advance(edit picture: Picture, edit night: Night, edit rng: random.Rng) {
   picture.push(us(start), us(night.end), levels)
 }
 
-fn random_settings(pause: Int, history: Int, edit rng: random.Rng) -> Settings {
+// Runs a test once with no limit, and once with this one.
+fn with_and_without(limit: Int) -> Int? { each(none, some(limit)) }
+
+fn random_settings(pause: Int, limit: Int?, history: Int, edit rng: random.Rng) -> Settings {
   margin = rng.below(3)
   gap_width = 1 + rng.below(3)
   Settings {
@@ -95,29 +107,32 @@ fn random_settings(pause: Int, history: Int, edit rng: random.Rng) -> Settings {
     margin: u32(margin),
     gap_width,
     pause: pause * 1us,
+    pass_limit: limit.map(micros => micros * 1us),
   }
 }
 
 test "passes agree with the plain version after every call" (
   seed: u32,
   pause: Small,
+  some_limit: Small,
   history: Small,
 ) {
+  limit = with_and_without(some_limit)
   var rng = random.new(seed), night = Night { start: -50, end: -50 }
-  var picture = Picture.new(random_settings(pause, history, edit rng), us(night.start))
+  var picture = Picture.new(random_settings(pause, limit, history, edit rng), us(night.start))
   for _ in 0..25 {
     closed = picture.passes().filter(pass => not pass.is_open)
     advance(edit picture, edit night, edit rng)
     expect picture.passes().starts_with(closed)
     expect picture.passes().map(pass => Pass { ..pass, first_position: 0, last_position: 0 })
-      == night.passes(pause)
+      == night.passes(pause, limit)
   }
 }
 
 // Returns a random night, and its picture.
-fn random_night(seed: u32, pause: Int, history: Int) -> (Night, Picture) {
+fn random_night(seed: u32, pause: Int, limit: Int?, history: Int) -> (Night, Picture) {
   var rng = random.new(seed), night = Night { start: -50, end: -50 }
-  var picture = Picture.new(random_settings(pause, history, edit rng), us(night.start))
+  var picture = Picture.new(random_settings(pause, limit, history, edit rng), us(night.start))
   for _ in 0..rng.below(25) {
     advance(edit picture, edit night, edit rng) catch e { panic("{e}") }
   }
@@ -129,8 +144,9 @@ fn random_night(seed: u32, pause: Int, history: Int) -> (Night, Picture) {
 test "each call in the picture is counted once, in a pass that begins and ends with one" (
   seed: u32,
   pause: Small,
+  limit: Small,
 ) {
-  (_, picture) = random_night(seed, pause, 2000)
+  (_, picture) = random_night(seed, pause, with_and_without(limit), 2000)
   calls = List
     .filled_by(picture.end(), position => position)
     .filter(position => picture.column(position).any(level => level >= threshold))
@@ -144,14 +160,44 @@ test "each call in the picture is counted once, in a pass that begins and ends w
   }
 }
 
+test "no call is counted in a pass that began the limit or more before it" (
+  seed: u32,
+  pause: Small,
+  limit: Small,
+) {
+  (night, picture) = random_night(seed, pause, limit, 1)
+  for call in night.columns.filter(column => column.is_loud()) {
+    pass = try picture.passes().first_where(pass => pass.start <= us(call.start) < pass.end)
+    expect us(call.start) - pass.start < limit * 1us and us(call.end) <= pass.end
+  }
+}
+
+test "the limit changes no pixel, and no total of time" (
+  seed: u32,
+  pause: Small,
+  limit: Small,
+  history: u8,
+) {
+  (_, limited) = random_night(seed, pause, limit, Int(history) + 1)
+  (_, unlimited) = random_night(seed, pause, none, Int(history) + 1)
+  expect limited.ledger == unlimited.ledger
+  expect limited.end() == unlimited.end() and limited.settled_end() == unlimited.settled_end()
+  for position in unlimited.first()..unlimited.end() {
+    expect limited.strip(position) == unlimited.strip(position)
+    expect limited.column(position) == unlimited.column(position)
+  }
+}
+
 test "the periods of a night agree with the plain version, and add up to the ledger" (
   seed: u32,
   pause: Small,
+  some_limit: Small,
   history: Small,
   longest: Small,
 ) {
-  (night, picture) = random_night(seed, pause, history)
-  passes = night.passes(pause)
+  limit = with_and_without(some_limit)
+  (night, picture) = random_night(seed, pause, limit, history)
+  passes = night.passes(pause, limit)
   missing = night.missing_times()
   var rng = random.new(seed), periods = List<Activity>(), start = night.start - 20
   while start < night.end + 20 {
@@ -177,9 +223,10 @@ test "the periods of a night agree with the plain version, and add up to the led
 test "jumps and positions agree with a plain search, at every time" (
   seed: u32,
   pause: Small,
+  limit: Small,
   history: Small,
 ) {
-  (night, picture) = random_night(seed, pause, history)
+  (night, picture) = random_night(seed, pause, with_and_without(limit), history)
   positions = List.filled_by(picture.end() - picture.first(), i => picture.first() + i)
   for micros in night.start - 2..night.end + 2 {
     time = us(micros)
@@ -190,8 +237,13 @@ test "jumps and positions agree with a plain search, at every time" (
   }
 }
 
-test "a click gives the pass whose time it's in" (seed: u32, pause: Small, history: u8) {
-  (_, picture) = random_night(seed, pause, Int(history) + 1)
+test "a click gives the pass whose time it's in" (
+  seed: u32,
+  pause: Small,
+  limit: Small,
+  history: u8,
+) {
+  (_, picture) = random_night(seed, pause, with_and_without(limit), Int(history) + 1)
   view = picture.latest(260)
   for x in 0..view.width {
     spot = view.locate(x, 0) else continue
@@ -203,11 +255,12 @@ test "a click gives the pass whose time it's in" (seed: u32, pause: Small, histo
 test "a window has the passes that a click in it can find, wherever it is" (
   seed: u32,
   pause: Small,
+  limit: Small,
   history: Small,
   back: Small,
   width: Small,
 ) {
-  (_, picture) = random_night(seed, pause, history)
+  (_, picture) = random_night(seed, pause, with_and_without(limit), history)
   for left in [picture.end() - back, picture.end(), Int.min_value(), Int.max_value()] {
     view = picture.view(left, width)
     var clicked = List<Pass>()

@@ -74,8 +74,10 @@ test "ticks agree with the plain version as the picture scrolls" (
   width: Small,
   spacing: Small,
   pause: Small,
+  limit: Small,
 ) {
-  settings = Settings { ..tiny, history, margin: u32(margin), pause: pause * 1ms }
+  pass_limit = each(none, some(limit * 1ms))
+  settings = Settings { ..tiny, history, margin: u32(margin), pause: pause * 1ms, pass_limit }
   var picture = Picture.new(settings, ms(0))
   for note in notes {
     play(edit picture, score_of(note))
