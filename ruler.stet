@@ -2,11 +2,12 @@
 
 part of view
 
-pub const ruler_height = 18
+pub const ruler_height = 21
 
 const bar_height = 4
 const label_top = 9
-const pass_line_y = ruler_height - 1  // Nothing else is drawn this low.
+const pass_line_top = 17  // A blank row parts it from the labels, and another from the edge.
+const pass_line_height = 3
 const label_indent = 3
 const glyph_advance = 6
 const label_width = label_indent + 12 * glyph_advance
@@ -30,8 +31,10 @@ pub fn View.draw_ruler(self, edit rgba: [u8], utc_offset: Duration = 0s) {
 
   for pass in @passes() {
     from = max(pass.first_position, @picture.first()) - @left
-    for x in max(from, 0)..min(pass.last_position - @left + 1, @width) {
-      rgba.store_le32(4 * (pass_line_y * @width + x), colors.pass)
+    for y in pass_line_top..pass_line_top + pass_line_height {
+      for x in max(from, 0)..min(pass.last_position - @left + 1, @width) {
+        rgba.store_le32(4 * (y * @width + x), colors.pass)
+      }
     }
   }
 

@@ -261,7 +261,7 @@ test "the ruler's bar is under the gaps that a click finds, and its ticks are th
   }
 }
 
-test "a pass's line is under just the columns where a click finds it, and hides nothing" (
+test "a pass's line is three high, under just the columns where a click finds it, and hides nothing" (
   notes: List<Note>,
   history: Small,
   pause: Small,
@@ -274,11 +274,12 @@ test "a pass's line is under just the columns where a click finds it, and hides 
   rows = ruler_sketch(view, 0s)
   for x in 0..view.width {
     is_in_pass = view.locate(x, 0) is some(spot) and spot.pass is not none
-    expect rows[pass_line_y][x] == if is_in_pass { '=' } else { ' ' }
+    expect rows[pass_line_top..].map(row => row[x..x + 1]).join("")
+      == if is_in_pass { "=== " } else { "    " }
   }
 
-  expect pass_line_y >= label_top + glyph_height
-  expect rows[..pass_line_y].all(row => not row.has('='))
+  expect pass_line_top >= label_top + glyph_height
+  expect rows[..pass_line_top].all(row => not row.has('='))
 }
 
 test "a label ends before the next tick, however often time resumes" {
@@ -289,7 +290,7 @@ test "a label ends before the next tick, however often time resumes" {
   lines = List.filled_by(300, x => x).filter(x => rows[bar_height][x] == '#')
   expect lines == [0, 90, 180, 270]
   for x in lines[1..] {
-    expect rows[label_top..pass_line_y].all(row => row[x - 6..x].is_blank())
+    expect rows[label_top..pass_line_top].all(row => row[x - 6..x].is_blank())
   }
 }
 

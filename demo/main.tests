@@ -17,5 +17,5 @@ test "the demo accounts for its two minutes, finds the pipistrelle at 46 kHz, an
     "2027-07-01T22:01:37.100Z for 356ms: 6 pulses, 22.1 to 127.9 kHz, level 247 at 30.8 kHz",
   ]
 
-  expect Fs.files.get("night.bmp")?.size == 54 + 4 * 879 * (256 + 18)
+  expect Fs.files.get("night.bmp")?.size == 54 + 4 * 879 * (256 + 21)
 }

@@ -193,15 +193,19 @@ test "ticks go first to the starts of passes, earliest first" {
   expect view.ticks(10).map(tick => tick.x) == [4, 23]
 }
 
-// Returns the positions that the ruler draws a pass's line under.
+// Returns the positions that the ruler draws a pass's line under, and expects it to be three high.
 fn underlined(view: View) -> List<Int> {
   var rgba = List.filled(4 * view.width * batview.ruler_height, u8(0))
   view.draw_ruler(edit rgba)
   green: [u8; 4] = [60, 230, 110, 255]
-  List
+  positions = List
     .filled_by(rgba.size / 4, pixel => pixel)
     .filter(pixel => rgba[4 * pixel..4 * pixel + 4] == green)
     .map(pixel => view.left + pixel % view.width)
+
+  top_row = positions[..positions.size / 3]
+  expect positions == top_row.repeat(3)
+  top_row
 }
 
 test "the ruler draws a line under a pass, even when its start is out of view" {
