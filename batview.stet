@@ -144,8 +144,8 @@ pub type Picture {
   claim @pass_list.limit == @settings.pass_limit
   claim passes.are_placed(@pass_list.all, @ring.drawn, @silence.position)
 
-  // Every loud column is in a pass, and every pass begins and ends with a loud column.
-  claim passes.are_of(@pass_list.all, @recorded, @settings.threshold)
+  // Every loud column is in a pass, within its limit, and every pass begins and ends with one.
+  claim passes.are_of(@pass_list.all, @recorded, @settings.threshold, @settings.pass_limit)
 
   // The holes are those of the recording, and add up to the ledger's missing time.
   claim @holes.are_of(@recorded) and @holes.end_by(@ledger.end)
@@ -387,7 +387,14 @@ pub fn Picture.mark_missing(edit self, until: Moment) fails BadInput {
     timeline.add_hole(old @ring.drawn, old @ledger, @ledger, gap, position, @settings.gap_width)
     @holes.add_missing(old @holes, old @recorded, old @ledger.end, until)
     spec later = recording.hole(old @ledger.end, until)
-    passes.add_quiet(@pass_list.all, old @pass_list.all, old @recorded, later, @settings.threshold)
+    passes.add_quiet(
+      @pass_list.all,
+      old @pass_list.all,
+      old @recorded,
+      later,
+      @settings.threshold,
+      @settings.pass_limit,
+    )
   }
 }
 
@@ -431,10 +438,11 @@ fn Picture.display_column(edit self, batch: Batch, index: Int, is_call: Bool = f
     timeline.add_column(old @ring.drawn, old @ledger, @ledger, column, @settings.gap_width)
     @holes.add_recorded(old @recorded, [entry])
     spec before = old @pass_list.all
+    spec limit = @settings.pass_limit
     if is_call {
-      passes.add_loud(@pass_list.all, before, old @recorded, entry, old @ring.end, threshold)
+      passes.add_loud(@pass_list.all, before, old @recorded, entry, old @ring.end, threshold, limit)
     } else {
-      passes.add_quiet(@pass_list.all, before, old @recorded, [entry], threshold)
+      passes.add_quiet(@pass_list.all, before, old @recorded, [entry], threshold, limit)
     }
   }
 }
@@ -551,7 +559,14 @@ fn Picture.fold(edit self, batch: Batch, from: Int, to: Int, kept: Int = 0) {
     recording.add_fold((old self).scene(), gap, gap_from, gap_to, width, later, base)
     timeline.add_fold(old @ring.drawn, old @ledger, @ledger, gap, gap_from, gap_to, width)
     @holes.add_recorded(old @recorded, later)
-    passes.add_quiet(@pass_list.all, old @pass_list.all, old @recorded, later, @settings.threshold)
+    passes.add_quiet(
+      @pass_list.all,
+      old @pass_list.all,
+      old @recorded,
+      later,
+      @settings.threshold,
+      @settings.pass_limit,
+    )
   }
 }
 

@@ -93,7 +93,7 @@ pub type PassList {
   }
 
 // Whether a length of time is less than the limit, if there is one.
-spec fn is_under(length: Duration, limit: Duration?) -> Bool {
+pub spec fn is_under(length: Duration, limit: Duration?) -> Bool {
   match limit {
     some(longest) => length < longest
     none => true
@@ -119,6 +119,7 @@ pub fn PassList.add_loud(edit self, column: Pass) {
   proved require every pass in @all { pass.last_position < column.first_position }
   claim @end == column.end and @keeps_closed_of(old self)
   claim takes_in(@all, old @all, column.start, column.end, column.last_position)
+  claim is_under(column.start - @all[@all.size - 1].start, @limit)
 
   if @is_latest_open() {
     @all[@all.size - 1].join(column)
@@ -173,13 +174,18 @@ pub spec fn are_placed(passes: [Pass], drawn: [Drawn], limit: Int) -> Bool {
   }
 }
 
-// Whether every loud column is in a pass, and every pass begins and ends with a loud column.
-pub spec fn are_of(passes: [Pass], entries: [Entry], threshold: u8) -> Bool {
+// Whether every loud column is in a pass that started less than the limit before it, and every pass
+// begins and ends with a loud column.
+pub spec fn are_of(passes: [Pass], entries: [Entry], threshold: u8, limit: Duration?) -> Bool {
   opaque
 
   (every entry in entries {
     if entry.is_loud(threshold) {
-      any pass in passes { pass.start <= entry.start and entry.end <= pass.end }
+      any pass in passes {
+        pass.start <= entry.start
+          and entry.end <= pass.end
+          and is_under(entry.start - pass.start, limit)
+      }
     }
   })
     and every pass in passes {

@@ -1,5 +1,5 @@
-// What NOTES.md's rules 1, 2, 4, 5, 7 and 9 promise a surveyor. Nothing calls these, and each is
-// proved of any picture, whatever it was given.
+// What NOTES.md's rules 1, 2, 4, 5, 7, 9 and 10 promise a surveyor. Nothing calls these, and each
+// is proved of any picture, whatever it was given.
 
 part of batview
 
@@ -97,6 +97,20 @@ internal proof fn a_call_is_in_one_pass(picture: Picture, call: Entry) {
   }
 }
 
+// No pass has any part of a call that starts the limit or more after it does.
+internal proof fn a_pass_keeps_to_the_limit(
+  picture: Picture,
+  pass: Pass,
+  call: Entry,
+  limit: Duration,
+) {
+  require picture.settings.pass_limit == limit
+  require any other in picture.passes() { identical(other, pass) }
+  require picture.recorded.has(call), pass.start < call.end, call.start < pass.end
+  require any level in call.levels { level >= picture.settings.threshold }
+  claim call.start - pass.start < limit
+}
+
 // However the night is cut into periods, they add up to its passes and to the ledger's totals.
 internal proof fn periods_add_up(picture: Picture, cuts: [Moment], periods: [Activity]) {
   require cuts.size == periods.size + 1
@@ -118,7 +132,12 @@ internal proof fn periods_add_up(picture: Picture, cuts: [Moment], periods: [Act
   recording.shares_out(picture.recorded, ledger.start, ledger.end, first)
   recording.shares_out(picture.recorded, ledger.start, ledger.end, last)
   prove every pass in picture.passes() { first <= pass.start < last } by {
-    unfold passes.are_of(picture.passes(), picture.recorded, picture.settings.threshold)
+    unfold passes.are_of(
+      picture.passes(),
+      picture.recorded,
+      picture.settings.threshold,
+      picture.settings.pass_limit,
+    )
   }
 }
 

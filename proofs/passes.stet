@@ -32,10 +32,12 @@ pub proof fn add_loud(
   entry: Entry,
   position: Int,
   threshold: u8,
+  limit: Duration?,
 ) {
-  require are_of(before, entries, threshold), entry.is_loud(threshold)
+  require are_of(before, entries, threshold, limit), entry.is_loud(threshold)
   require takes_in(after, before, entry.start, entry.end, position)
-  claim are_of(after, entries + [entry], threshold)
+  require is_under(entry.start - after[after.size - 1].start, limit)
+  claim are_of(after, entries + [entry], threshold, limit)
 }
 
 pub proof fn add_quiet(
@@ -44,8 +46,9 @@ pub proof fn add_quiet(
   entries: [Entry],
   later: [Entry],
   threshold: u8,
+  limit: Duration?,
 ) {
-  require are_of(before, entries, threshold), has_same_bounds(after, before)
+  require are_of(before, entries, threshold, limit), has_same_bounds(after, before)
   require every entry in later { not entry.is_loud(threshold) }
-  claim are_of(after, entries + later, threshold)
+  claim are_of(after, entries + later, threshold, limit)
 }
