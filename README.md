@@ -46,7 +46,7 @@ demo/main.stet is a longer program, which starts from decibels, saves its pictur
 | `picture.mark_missing(until)` | Marks time as missing without waiting for more columns. |
 | `picture.ledger` | Has the night's `displayed`, `silent` and `missing` time, with `folded()` and `elapsed()`. |
 | `picture.latest(width)`, `picture.view(left, width)` | Returns a window on the newest pixel columns, or on earlier ones. Positions run from `first()` to `end()`. |
-| `view.draw(edit rgba)`, `view.draw_ruler(edit rgba, utc_offset)` | Draws the picture, or the ruler of `ruler_height` rows that goes below it. The ruler has a green line under each pass, and its ticks go first to their starts. |
+| `view.draw(edit rgba)`, `view.draw_ruler(edit rgba, utc_offset)` | Draws the picture, or the ruler of `ruler_height` rows that goes below it. The ruler has a green line, three pixels high, under each pass, and its ticks go first to their starts. |
 | `view.locate(x, y)` | Returns the times, frequencies and level that a pixel covers, and the pass that it lies in, if any. |
 | `picture.passes()` | Returns all of the night's passes in order, including those that have scrolled away. |
 | `picture.activity(start, end)` | Returns how many passes begin in a period, and its `recorded` and `missing` time. A period that ends before it starts is refused. |
@@ -54,7 +54,7 @@ demo/main.stet is a longer program, which starts from decibels, saves its pictur
 | `picture.position_at(time)` | Returns the position of the pixel column that covers a time, or none if that's outside the recording or has scrolled away. |
 | `view.ticks(spacing)`, `view.passes()`, `picture.pass_at(position)`, `picture.row_of(hz)`, `picture.column(position)`, `picture.strip(position)` | Give ticks, passes, rows, raw levels and times, if you draw for yourself. A hole's levels are all 0, so check the strip's kind. Columns before `settled_end()` are final. |
 
-A column is loud if any level is at or above the threshold. It joins the latest pass if it starts less than one `pause` after that pass ends, and otherwise begins a new one. A `Pass` has:
+A column is loud if any level is at or above the threshold. It joins the latest pass if it starts less than one `pause` after that pass ends, and less than any `pass_limit` after it starts. Otherwise it begins a new one. So with `pass_limit: 5s`, a bat that feeds for a minute counts as about twelve passes. The limit can cut a pulse, which then counts once in each pass, but it never cuts a column, so a pass can run over by part of one. A `Pass` has:
 
 | Field | Meaning |
 |-|-|
@@ -63,8 +63,8 @@ A column is loud if any level is at or above the threshold. It joins the latest 
 | `pulse_count` | Its runs of loud columns with no time between them. |
 | `low_hz`, `high_hz` | The bottom of its lowest bin that reached the threshold, and the top of its highest. |
 | `peak_level`, `peak_hz` | Its strongest level, and the middle of the lowest bin that had it. |
-| `is_interrupted` | Whether some time is missing inside it, or less than one pause before or after it. |
-| `is_open` | Whether the picture ends less than one pause after it. Only an open pass can still change. |
+| `is_interrupted` | Whether some time is missing inside it, or less than one pause before or after it. Missing time that begins once the limit has closed the pass doesn't count, since a closed pass never changes. |
+| `is_open` | Whether the picture ends less than one pause after its end, and less than any limit after its start. Only an open pass can still change. |
 
 Work out each batch's times from its sample count, and not from a clock that jitters. A batch that starts a microsecond late leaves a mark and interrupts any pass near it, and one that starts early is refused.
 
@@ -80,9 +80,10 @@ Only the newest `history` pixel columns can be viewed, and older ones go without
 | `margin` | 8 | Quiet columns that stay at full width on each side of a folded silence. |
 | `gap_width` | 4 | Pixel columns for each gap. |
 | `pause` | 1 s | This much time with no loud column ends a pass. It has to be above zero. |
+| `pass_limit` | none | A pass closes this long after it starts, even if the bat is still calling. It has to be above zero, and may be shorter than the pause or a column. |
 
 ## Speed
-A twelve-hour night at 384 kHz, which is 65 million columns of 236 bins, takes about a second in batches of 1,500 columns, and 5 MB of memory. Converting it from decibels adds 3 seconds. It would take 18 seconds if it were all loud, and 22 if it came a column at a time. Each `push` during a folded silence rewrites the last margin, so give a wide margin large batches: a column at a time, a margin of 750 takes about 15 times as long as the default. Drawing 1920 by 256 pixels takes 0.2 ms. Each pass takes about 80 bytes and each hole 24, for the whole night. With 100,000 passes, the ruler takes 0.04 ms, and a click, a jump or a period about a microsecond or less. bench/main.stet measures the times.
+A twelve-hour night at 384 kHz, which is 65 million columns of 236 bins, takes about a second in batches of 1,500 columns, and 5 MB of memory. Converting it from decibels adds 3 seconds. It would take 18 seconds if it were all loud, and 22 if it came a column at a time. Each `push` during a folded silence rewrites the last margin, so give a wide margin large batches: a column at a time, a margin of 750 takes about 15 times as long as the default. Drawing 1920 by 256 pixels takes 0.2 ms. Each pass takes about 80 bytes and each hole 24, for the whole night. A limit that's no longer than a column makes a pass of every loud one, which at 1,500 columns a second is about 7 MB for each minute of sound. With 100,000 passes, the ruler takes 0.04 ms, and a click, a jump or a period about a microsecond or less. bench/main.stet measures the times.
 
 ## What's proved
 These hold for any settings and any run of calls that return. They compare the picture with all that it was given, and cover pixel columns that have since scrolled away.
@@ -94,7 +95,8 @@ These hold for any settings and any run of calls that return. They compare the p
 - **Scrolling.** The buffer holds every position from `first()` to `end()`, even just after a fold, and `strip` and `column` return what was put there. Columns before `settled_end()` never change.
 - **Clicks.** `locate` never panics, and finds something exactly when the pixel is in the window and the history. It gives that column's kind and times, that row's frequencies, and the strongest level that was recorded there, or no level in a hole. It also gives the pass whose positions include that column, if there is one.
 - **Ticks.** Each is on a column at full width, and gives a time inside it, which is the column's start if the tick says that a pass starts or time resumes. They're in order, and at least `spacing` apart.
-- **Passes.** Every loud column is in exactly one pass, and every pass begins and ends with a loud column. A pass's positions are the pixel columns that have its start and its end. Passes are in order, and at least one pause apart. One is open exactly while the picture ends less than one pause after it, and once it isn't, it never changes or disappears.
+- **Passes.** Every loud column is in exactly one pass, and every pass begins and ends with a loud column. A pass's positions are the pixel columns that have its start and its end. Passes are in order and don't overlap, and each starts at least one pause after the one before it ends, or at least the limit after that one starts. One is open exactly while the picture ends less than one pause after its end, and less than any limit after its start. Once it isn't, it never changes or disappears.
+- **The limit.** With a limit, every loud column in a pass starts less than the limit after that pass starts.
 - **Activity.** A period has exactly the passes that begin in it, and exactly the recorded and missing time that lies in it. However the night is cut into periods, they add up to all its passes and to the ledger's recorded and missing time.
 - **Jumps.** `pass_after` and `pass_before` give the nearest pass that starts strictly after or before a time, or none if there isn't one. `position_at` gives the first pixel column in the history that covers a time, or none if there isn't one.
 - **Refusals.** `push` refuses input exactly when it isn't whole columns, gives them under a microsecond each, or starts before the picture's end. `mark_missing` refuses exactly a time before that end, `activity` exactly a period that ends before it starts, and `convert` exactly a NaN. A refusal changes nothing, and one for an overlap gives the picture's end.
@@ -104,12 +106,13 @@ The claims are below `Picture` in batview.stet, on the functions that are named 
 ## What's only tested
 - **Which quiet columns are folded:** that a silence folds once it's longer than `fold_after`, and keeps its margins. So it's also only tested that the picture doesn't depend on how columns were cut into batches. Random recordings are compared with a plain version, and with other cuts of themselves at whole milliseconds.
 - **Frequencies in hertz:** that rows are spaced logarithmically and get the bins that overlap them, and `row_of`. The proofs know a row only by its bins.
-- **The rest of a pass:** its pulses, its frequencies, its strongest level, whether it's interrupted, and that it never spans a whole pause. So it's also only tested that passes don't depend on the height, the history or the folds. Random nights are compared with a plain version.
+- **The rest of a pass:** its pulses, its frequencies, its strongest level, whether it's interrupted, and that it never spans a whole pause. So it's also only tested that passes don't depend on the height, the history or the folds. Random nights are compared with a plain version, with a limit and without.
+- **That the limit changes no pixel and no total of time.** Random nights are compared with themselves without it.
 - **That `view.passes()` has just the passes in the window.**
 - **Which ticks there are,** and which of them say that a pass starts, against a plain version, and that their times are round.
 - **The drawn image:** `draw`, the ruler with its labels and lines, and the colors that tell a hole from a silence. The proofs stop at levels and kinds.
 - **The level** that an energy in decibels gets, and where `latest` puts its window.
 - **Which reason a refusal gives.**
-- **That `push`, `mark_missing`, `convert`, `activity`, jumps, `ticks` and drawing don't panic,** on valid input or on input that they should refuse. Indexes, sizes and sums that aren't proved safe are checked at run time. A script runs a whole night, and finds every call again. Another counts a night of 100,000 passes, and jumps to each.
+- **That `push`, `mark_missing`, `convert`, `activity`, jumps, `ticks` and drawing don't panic,** on valid input or on input that they should refuse. Indexes, sizes and sums that aren't proved safe are checked at run time. A script runs a whole night, and finds every call again. Another counts a night of 100,000 passes, and jumps to each. A third cuts steady calling into passes, with a limit of five seconds and of a microsecond.
 
 A caller's mistake, such as an image buffer of the wrong size, panics.
