@@ -86,16 +86,19 @@ Only the newest `history` pixel columns can be viewed, and older ones go without
 A twelve-hour night at 384 kHz, which is 65 million columns of 236 bins, takes about a second in batches of 1,500 columns, and 5 MB of memory. Converting it from decibels adds 3 seconds. It would take 18 seconds if it were all loud, and 22 if it came a column at a time. Each `push` during a folded silence rewrites the last margin, so give a wide margin large batches: a column at a time, a margin of 750 takes about 15 times as long as the default. Drawing 1920 by 256 pixels takes 0.2 ms. Each pass takes about 80 bytes and each hole 24, for the whole night. A limit that's no longer than a column makes a pass of every loud one, which at 1,500 columns a second is about 7 MB for each minute of sound. With 100,000 passes, the ruler takes 0.04 ms, and a click, a jump or a period about a microsecond or less. bench/main.stet measures the times.
 
 ## What's proved
-These hold for any settings and any run of calls that return. They compare the picture with all that it was given, and cover pixel columns that have since scrolled away.
+These hold for any settings and any recording, even for pixel columns that have scrolled away. They assume that the package doesn't panic, which for the most part is only tested.
+
+They also take each column's times as rounded down to a microsecond. If a batch's own times had to be rounded too, another batch size can move a column by a microsecond. A call that's exactly at the pause or the limit can then fall on the other side, which changes the number of passes. To avoid that, use batches that last whole microseconds, such as a second each.
 
 - **Calls.** A column with any level at or above the threshold has exactly one pixel column, with its own start and end. A folded silence covers only columns that are below the threshold in every bin.
 - **Peaks.** Every bin belongs to some row. Outside a hole, each pixel is exactly the strongest level that was recorded in its row's bins and its column's time, in a folded silence too.
 - **Time.** The pixel columns run from the ledger's start to its end, and each column or gap begins where the one before it ends. The ledger's displayed, silent and missing time are the totals of those three kinds, and add up to the elapsed time, to the microsecond.
 - **Missing data.** All skipped time is in a gap that's marked as missing, and no recorded time is. Holes that follow each other make one gap.
-- **Scrolling.** The buffer holds every position from `first()` to `end()`, even just after a fold, and `strip` and `column` return what was put there. Columns before `settled_end()` never change.
+- **Scrolling.** The newest `history` pixel columns can always be viewed, even just after a fold, and `strip` and `column` return what was put there. Columns before `settled_end()` never change.
 - **Clicks.** `locate` never panics, and finds something exactly when the pixel is in the window and the history. It gives that column's kind and times, that row's frequencies, and the strongest level that was recorded there, or no level in a hole. It also gives the pass whose positions include that column, if there is one.
 - **Ticks.** Each is on a column at full width, and gives a time inside it, which is the column's start if the tick says that a pass starts or time resumes. They're in order, and at least `spacing` apart.
-- **Passes.** Every loud column is in exactly one pass, and every pass begins and ends with a loud column. A pass's positions are the pixel columns that have its start and its end. Passes are in order and don't overlap, and each starts at least one pause after the one before it ends, or at least the limit after that one starts. One is open exactly while the picture ends less than one pause after its end, and less than any limit after its start. Once it isn't, it never changes or disappears.
+- **Passes.** Every loud column is in exactly one pass, and every pass begins and ends with a loud column. A pass's positions are the pixel columns that have its start and its end. Passes are in order and don't overlap. A new one begins only after a whole pause, or once the one before it has reached the limit. That a call after a whole pause always begins a new one is only tested.
+- **Closed passes.** A pass is open until the picture reaches one pause after its end, or the limit after its start, whichever is first. From then on it never changes or disappears.
 - **The limit.** With a limit, every loud column in a pass starts less than the limit after that pass starts.
 - **Activity.** A period has exactly the passes that begin in it, and exactly the recorded and missing time that lies in it. However the night is cut into periods, they add up to all its passes and to the ledger's recorded and missing time.
 - **Jumps.** `pass_after` and `pass_before` give the nearest pass that starts strictly after or before a time, or none if there isn't one. `position_at` gives the first pixel column in the history that covers a time, or none if there isn't one.
@@ -104,9 +107,10 @@ These hold for any settings and any run of calls that return. They compare the p
 The claims are below `Picture` in batview.stet, on the functions that are named here, and in promises.stet.
 
 ## What's only tested
-- **Which quiet columns are folded:** that a silence folds once it's longer than `fold_after`, and keeps its margins. So it's also only tested that the picture doesn't depend on how columns were cut into batches. Random recordings are compared with a plain version, and with other cuts of themselves at whole milliseconds.
+- **Which quiet columns are folded:** that a silence folds once it's longer than `fold_after`, and keeps its margins. So it's also only tested that, rounding aside, the picture doesn't depend on how columns were cut into batches. Random recordings are compared with a plain version, and with other cuts of themselves at whole milliseconds.
 - **Frequencies in hertz:** that rows are spaced logarithmically and get the bins that overlap them, and `row_of`. The proofs know a row only by its bins.
-- **The rest of a pass:** its pulses, its frequencies, its strongest level, whether it's interrupted, and that it never spans a whole pause. So it's also only tested that passes don't depend on the height, the history or the folds. Random nights are compared with a plain version, with a limit and without.
+- **The number of passes:** that calls with a whole pause between them are never counted as one pass. So it's also only tested that passes don't depend on the height, the history or the folds. Random nights are compared with a plain version, with a limit and without.
+- **The rest of a pass:** its pulses, its frequencies, its strongest level and whether it's interrupted, against the same plain version.
 - **That the limit changes no pixel and no total of time.** Random nights are compared with themselves without it.
 - **That `view.passes()` has just the passes in the window.**
 - **Which ticks there are,** and which of them say that a pass starts, against a plain version, and that their times are round.
