@@ -1,0 +1,43 @@
+// Follows a threshold in decibels all the way to the passes that it counts.
+import batview { Band, DecibelRange, Picture, Settings }
+
+const band = Band { low_hz: 20e3, high_hz: 60e3, bin_count: 4 }
+const usual = DecibelRange { floor_db: -90.0, ceiling_db: -20.0 }
+
+// Sets up a picture as README.md says to, or returns none if the threshold is refused.
+fn picture_for(range: DecibelRange, threshold_db: F32) -> Picture? {
+  settings = Settings { band, threshold: range.level(threshold_db), pass_limit: 5s }
+  Picture.new(settings, Moment.epoch()) catch _ { return none }
+}
+
+// Adds a second of columns that have the same energy in every bin.
+fn record(edit picture: Picture, range: DecibelRange, energy: F32, column_count: Int) {
+  var levels = List.filled(column_count * band.bin_count, u8(0))
+  range.convert(List.filled(levels.size, energy), edit levels)
+  picture.push(picture.ledger.end, picture.ledger.end + 1s, levels)
+}
+
+fn minute_of(energy: F32, threshold_db: F32) -> Picture? {
+  var picture = try picture_for(usual, threshold_db)
+  for _ in 0..60 { record(edit picture, usual, energy, 1500) }
+  picture
+}
+
+test "a threshold at the floor is refused, and counts no passes in a silent minute" {
+  expect minute_of(-120.0, threshold_db: each(-90.0, -89.8))?.passes().size is none
+}
+
+test "a threshold above the ceiling is refused, and counts no passes in a minute below it" {
+  expect minute_of(-19.0, threshold_db: -10.0)?.passes().size is none
+}
+
+test "with a threshold just above the floor, a silent minute has no passes, and folds" {
+  picture = try minute_of(-120.0, threshold_db: -89.7)
+  expect picture.passes().is_empty()
+  expect picture.end() == 8 + 4 + 8 and picture.strip(8).kind is :silence
+}
+
+test "a threshold at the ceiling counts the sound above it, and not the sound below" {
+  expect minute_of(-19.0, threshold_db: -20.0)?.passes().size == 12
+  expect minute_of(-21.0, threshold_db: -20.0)?.passes().size == 0
+}
