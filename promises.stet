@@ -97,6 +97,22 @@ internal proof fn a_call_is_in_one_pass(picture: Picture, call: Entry) {
   }
 }
 
+// A night with nothing above the floor of its range has no passes, whatever the settings.
+internal proof fn a_silent_night_has_no_passes(picture: Picture) {
+  require every entry in picture.recorded {
+    every level in entry.levels { level == 0 }
+  }
+
+  claim picture.passes().size == 0
+
+  unfold passes.are_of(
+    picture.passes(),
+    picture.recorded,
+    picture.settings.threshold,
+    picture.settings.pass_limit,
+  )
+}
+
 // No pass has any part of a call that starts the limit or more after it does.
 internal proof fn a_pass_keeps_to_the_limit(
   picture: Picture,

@@ -41,3 +41,36 @@ test "a threshold at the ceiling counts the sound above it, and not the sound be
   expect minute_of(-19.0, threshold_db: -20.0)?.passes().size == 12
   expect minute_of(-21.0, threshold_db: -20.0)?.passes().size == 0
 }
+
+fn is_call(take picture: Picture, range: DecibelRange, energy: F32) -> Bool {
+  record(edit picture, range, energy, 1)
+  not picture.passes().is_empty()
+}
+
+// This looks for the harm itself, and knows nothing of levels, or of which thresholds are refused.
+fn expect_true_to(range: DecibelRange, threshold_db: F32, other: F32) {
+  picture = picture_for(range, threshold_db) else return
+  hundredth = (F64(range.ceiling_db) - F64(range.floor_db)) / 100.0
+  near = F32(F64(threshold_db) - hundredth)
+  edges = [threshold_db, near, near.nextafter(-F32.infinity()), range.floor_db, range.ceiling_db]
+  for energy in edges[..] + [other, -F32.infinity(), F32.infinity()] {
+    if energy >= threshold_db { expect is_call(picture, range, energy) }
+    if F64(threshold_db) - F64(energy) >= hundredth { expect not is_call(picture, range, energy) }
+  }
+}
+
+// Thousandths of the range, from well below its floor to well above its ceiling.
+type Share = Int where -200 <= it <= 1200
+
+test "energy that reaches a threshold is a call, and none that's a hundredth of the range below" (
+  range: DecibelRange,
+  share: Share,
+  energy: F32,
+) {
+  threshold_db = range.floor_db + (range.ceiling_db - range.floor_db) * (F32(share) / 1000.0)
+  expect_true_to(range, threshold_db, energy)
+}
+
+test "every threshold in and around a usual range is either refused or true to its decibels" {
+  for tenths in -1000..=0 { expect_true_to(usual, F32(tenths) / 10.0, -120.0) }
+}
