@@ -15,6 +15,7 @@
 9. However the night is cut into periods, their passes, recorded time and missing time add up exactly to the night's.
 10. With a pass limit, every loud column in a pass starts less than the limit after that pass starts.
 11. The pass limit never changes the picture's pixels, or its totals of time.
+12. With any threshold in decibels that's accepted, energy that reaches it is always a call, and energy a hundredth of the range or more below it never is.
 
 ## Other rules
 - A bin that overlaps a row at all counts toward it, so one bin can show in several rows.
@@ -26,8 +27,8 @@
 - Every pixel column of a gap covers the whole gap. It shows each row's strongest level there, and a click gives the gap's start and end.
 - Holes that follow each other make one gap. A click on it has no level.
 - The times of columns inside a batch are rounded down to a microsecond. So if columns don't last whole microseconds, cutting the batches elsewhere can move a time by one.
-- Settings are refused if the band doesn't rise from above 0 Hz, if a fold could make a silence wider, or if the pause or a pass limit isn't above zero. The limit may be shorter than the pause, or than a column.
-- Decibels outside the range take level 0 or 255. A NaN is refused.
+- Settings are refused if the band doesn't rise from above 0 Hz, if the threshold is level 0, if a fold could make a silence wider, or if the pause or a pass limit isn't above zero. The limit may be shorter than the pause, or than a column.
+- An energy outside the range of decibels takes level 0 or 255. A NaN is refused.
 - A loud column joins the latest pass if it starts less than one pause after that pass ends, whether the time between was quiet or missing, and less than any limit after that pass starts. By default there's no limit.
 - The limit can cut a pulse, which then counts once in each pass. It never cuts a column, so a pass can run over by part of one.
 - A pass is open while the picture ends less than one pause after its end, and less than any limit after its start.

@@ -5,17 +5,18 @@ Paints a night of bat recordings as a scrolling sound picture, without the silen
 Add the package with `stet add DIR survey/batview`, where DIR is this folder.
 
 ```stet
-import survey/batview { Band, Picture, Settings }
+import survey/batview { Band, DecibelRange, Picture, Settings }
 
 fn main() {
   // Bins 20 to 255 of a 512-point FFT at 384 kHz, which is 15 to 192 kHz.
   band = Band.of_fft(384_000, 512, 20, 255)
+  range = DecibelRange { floor_db: -90.0, ceiling_db: -20.0 }
   dusk = Moment.from_seconds(1_814_479_200)
-  var picture = Picture.new(Settings { band, threshold: 100 }, dusk)
+  var picture = Picture.new(Settings { band, threshold: range.threshold(-60.0) }, dusk)
 
   // One second of 750 columns, end to end. Only bin 60, in column 300, is loud.
-  var levels = List.filled(750 * band.bin_count, u8(20))
-  levels[300 * band.bin_count + (60 - 20)] = 240
+  var levels = List.filled(750 * band.bin_count, range.level(-85.0))
+  levels[300 * band.bin_count + (60 - 20)] = range.level(-25.0)
   picture.push(dusk, dusk + 1s, levels)
 
   view = picture.latest(800)
@@ -41,7 +42,8 @@ demo/main.stet is a longer program, which starts from decibels, saves its pictur
 
 | Call | What it does |
 |-|-|
-| `range.convert(decibels, edit levels)` | Turns energy into levels from 0 to 255, for a `DecibelRange`. `range.level(db)` gives the threshold. |
+| `range.convert(decibels, edit levels)` | Turns energy into levels from 0 to 255, for a `DecibelRange`. `range.level(db)` does so for one energy. |
+| `range.threshold(db)` | Turns a threshold into the level that the same energy gets. One that would get level 0, is above the range's ceiling or isn't a number is refused. Energy up to one level's step below the threshold can count as a call. A step is 1/255 of the range, or 0.27 dB in the example. |
 | `picture.push(start, end, levels)` | Adds one or more columns, which share that time equally. Any time that was skipped is marked as missing. |
 | `picture.mark_missing(until)` | Marks time as missing without waiting for more columns. |
 | `picture.ledger` | Has the night's `displayed`, `silent` and `missing` time, with `folded()` and `elapsed()`. |
@@ -73,7 +75,7 @@ Only the newest `history` pixel columns can be viewed, and older ones go without
 | Setting | Default | Meaning |
 |-|-|-|
 | `band` | | The frequencies of a column's bins. |
-| `threshold` | | A column is quiet if all its levels are below this. |
+| `threshold` | | A column is quiet if all its levels are below this. It has to be above 0, which every column reaches. Get it from `range.threshold(db)`. |
 | `height` | 256 | Rows of pixels. |
 | `history` | 8192 | How many of the newest pixel columns can be viewed. Each takes `height` + 24 bytes. |
 | `fold_after` | 200 | A silence is folded once it has more columns than this. Each takes as much memory as one of `history`. |
@@ -98,11 +100,12 @@ They also take each column's times as rounded down to a microsecond. If a batch'
 - **Clicks.** `locate` never panics, and finds something exactly when the pixel is in the window and the history. It gives that column's kind and times, that row's frequencies, and the strongest level that was recorded there, or no level in a hole. It also gives the pass whose positions include that column, if there is one.
 - **Ticks.** Each is on a column at full width, and gives a time inside it, which is the column's start if the tick says that a pass starts or time resumes. They're in order, and at least `spacing` apart.
 - **Passes.** Every loud column is in exactly one pass, and every pass begins and ends with a loud column. A pass's positions are the pixel columns that have its start and its end. Passes are in order and don't overlap. A new one begins only after a whole pause, or once the one before it has reached the limit. That a call after a whole pause always begins a new one is only tested.
+- **Silence.** A night whose levels are all 0 has no passes.
 - **Closed passes.** A pass is open until the picture reaches one pause after its end, or the limit after its start, whichever is first. From then on it never changes or disappears.
 - **The limit.** With a limit, every loud column in a pass starts less than the limit after that pass starts.
 - **Activity.** A period has exactly the passes that begin in it, and exactly the recorded and missing time that lies in it. However the night is cut into periods, they add up to all its passes and to the ledger's recorded and missing time.
 - **Jumps.** `pass_after` and `pass_before` give the nearest pass that starts strictly after or before a time, or none if there isn't one. `position_at` gives the first pixel column in the history that covers a time, or none if there isn't one.
-- **Refusals.** `push` refuses input exactly when it isn't whole columns, gives them under a microsecond each, or starts before the picture's end. `mark_missing` refuses exactly a time before that end, `activity` exactly a period that ends before it starts, and `convert` exactly a NaN. A refusal changes nothing, and one for an overlap gives the picture's end.
+- **Refusals.** `push` refuses input exactly when it isn't whole columns, gives them under a microsecond each, or starts before the picture's end. `mark_missing` refuses exactly a time before that end, `activity` exactly a period that ends before it starts, and `convert` exactly a NaN. `threshold` refuses exactly a NaN, a threshold above the ceiling and one that would get level 0, and otherwise gives the level of the same energy. A refusal changes nothing, and one for an overlap gives the picture's end.
 
 The claims are below `Picture` in batview.stet, on the functions that are named here, and in promises.stet.
 

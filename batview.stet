@@ -17,6 +17,7 @@ import ./scale { Scale }
 import ./timeline
 import ./view
 
+pub type BadThreshold = decibels.BadThreshold
 pub type Band = scale.Band
 pub type Count = scale.Count
 pub type DecibelRange = decibels.DecibelRange
@@ -34,7 +35,7 @@ pub const ruler_height = view.ruler_height
 
 pub data Settings {
   band: Band,
-  threshold: u8,  // A column is quiet if all its levels are below this.
+  threshold: u8,  // A column is quiet if all its levels are below this, which can't be 0.
   height: Count = 256,  // rows of pixels
   history: Count = 8192,  // how many of the newest pixel columns can be viewed
   fold_after: Count = 200,  // the most quiet columns in a row that are left at full width
@@ -44,7 +45,7 @@ pub data Settings {
   pass_limit: Duration? = none,  // A pass takes no column that starts this long after it does.
 }
 
-pub type BadSettings = bad_band | folds_too_soon | bad_pause | bad_pass_limit
+pub type BadSettings = bad_band | folds_too_soon | bad_pause | bad_pass_limit | bad_threshold
 
 BadSettings is Shown {
   fn text(self) -> Text {
@@ -53,6 +54,7 @@ BadSettings is Shown {
       :folds_too_soon => "fold_after has to be at least gap_width plus two margins"
       :bad_pause => "the pause has to be above zero"
       :bad_pass_limit => "the pass limit has to be above zero"
+      :bad_threshold => "the threshold has to be above level 0, which every column reaches"
     }
   }
 }
@@ -89,6 +91,7 @@ pub type Picture {
   // Every column and hole that the picture has been given. This is only kept in proofs.
   recorded: ProofOnly<List<Entry>> = proof_only([]),
 }
+  claim @settings.threshold > 0
   claim @settings.fold_after >= @settings.gap_width + 2 * Int(@settings.margin)
   claim @scale.rows.size == @settings.height and @ring.height == @settings.height
   claim @scale.bin_count == @settings.band.bin_count and @bin_peaks.size == @scale.bin_count
@@ -195,7 +198,8 @@ pub fn Picture.new(settings: Settings, start: Moment) -> Picture fails BadSettin
     == (settings.band.is_valid()
       and settings.fold_after >= settings.gap_width + 2 * settings.margin
       and settings.pause > 0s
-      and not (settings.pass_limit is some(limit) and limit <= 0s))
+      and not (settings.pass_limit is some(limit) and limit <= 0s)
+      and settings.threshold > 0)
   claim if succeeds {
     identical(result.settings, settings)
       and result.recorded.size == 0
@@ -209,6 +213,7 @@ pub fn Picture.new(settings: Settings, start: Moment) -> Picture fails BadSettin
   if settings.fold_after < settings.gap_width + 2 * Int(settings.margin) { fail :folds_too_soon }
   if settings.pause <= 0s { fail :bad_pause }
   if settings.pass_limit is some(limit) and limit <= 0s { fail :bad_pass_limit }
+  if settings.threshold == 0 { fail :bad_threshold }
 
   // A silence is shown at full width until it's long enough to fold, and then the picture shrinks.
   // The spare columns keep the history that comes back into view.
@@ -574,7 +579,6 @@ fn Picture.fold(edit self, batch: Batch, from: Int, to: Int, kept: Int = 0) {
 // none, clears it.
 fn Picture.paint_peaks(edit self, batch: Batch, from: Int, to: Int) {
   require 0 <= from <= to <= batch.size
-  require @settings.threshold > 0  // Otherwise no column would be quiet.
   proved require batch.is_quiet(from, to, @settings.threshold) and @is_up_to(batch, from)
   spec later = batch.entries()[from..to]
   claim recording.is_summary(@canvas, later, @scale.rows, @settings.threshold)

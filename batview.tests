@@ -83,6 +83,11 @@ test "a band that starts at 0 Hz is refused" {
   ) fails :bad_band
 }
 
+test "a threshold of level 0 is refused" {
+  expect Picture.new(Settings { ..tiny, threshold: 0 }, ms(0)) fails :bad_threshold
+  expect Picture.new(Settings { ..tiny, threshold: each(1, 255) }, ms(0)) succeeds
+}
+
 test "a silence is folded once it's longer than fold_after" {
   expect sketch(played("#......#")) == "||||||||"
   expect sketch(played("#.......#")) == "||~~||"
@@ -138,6 +143,12 @@ test "a refusal says what's wrong" {
     == "fold_after has to be at least gap_width plus two margins"
   expect "{BadSettings.bad_pause}" == "the pause has to be above zero"
   expect "{BadSettings.bad_pass_limit}" == "the pass limit has to be above zero"
+  expect "{BadSettings.bad_threshold}"
+    == "the threshold has to be above level 0, which every column reaches"
+  expect "{BadThreshold.too_low}"
+    == "the threshold has to be at least one level above the range's floor"
+  expect "{BadThreshold.too_high}" == "the threshold is above the range's ceiling"
+  expect "{BadThreshold.not_a_number}" == "the threshold isn't a number"
   expect "{BackwardPeriod {}}" == "the period ends before it starts"
 }
 

@@ -11,12 +11,40 @@ NotANumber is Shown {
   fn text(self) -> Text { "energy {@index} isn't a number" }
 }
 
-// Returns an energy's level. More energy never has a lower level, so with a threshold from here,
-// any energy that reaches it counts as a call.
+// Why a threshold in decibels was refused.
+pub type BadThreshold =
+  | too_low   // It would get level 0, which every column reaches.
+  | too_high  // It's above the ceiling, so energy far below it could get the same level.
+  | not_a_number
+
+BadThreshold is Shown {
+  fn text(self) -> Text {
+    match self {
+      :too_low => "the threshold has to be at least one level above the range's floor"
+      :too_high => "the threshold is above the range's ceiling"
+      :not_a_number => "the threshold isn't a number"
+    }
+  }
+}
+
+// Returns an energy's level. More energy never has a lower level. For a threshold, use `threshold`.
 pub fn DecibelRange.level(self, decibels: F32) -> u8 {
   require not decibels.is_nan()
 
   u8(((decibels - @floor_db) / (@ceiling_db - @floor_db) * 255.0).to_int_clamped(0, 255))
+}
+
+// Returns the level for a picture's threshold. Any energy that reaches `decibels` then counts as a
+// call, and so can energy up to one level's step below it.
+pub fn DecibelRange.threshold(self, decibels: F32) -> u8 fails BadThreshold {
+  claim fails == (decibels.is_nan() or decibels > @ceiling_db or @level(decibels) == 0)
+  claim if succeeds { result == @level(decibels) }
+
+  if decibels.is_nan() { fail :not_a_number }
+  if decibels > @ceiling_db { fail :too_high }
+  level = @level(decibels)
+  if level == 0 { fail :too_low }
+  level
 }
 
 // Writes the level of each energy, or if any is NaN, writes nothing.

@@ -15,7 +15,7 @@ fn main() {
   // Bins 20 to 170 are 15 to 128 kHz, which leaves out the turbine's rumble.
   band = Band.of_fft(sample_rate, fft_size, 20, 170)
   range = DecibelRange { floor_db: -90.0, ceiling_db: -20.0 }
-  settings = Settings { band, threshold: range.level(-60.0), fold_after: 60 }
+  settings = Settings { band, threshold: range.threshold(-60.0), fold_after: 60 }
   dusk = Moment.from_seconds(1_814_479_200)
   var picture = Picture.new(settings, dusk)
 

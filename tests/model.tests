@@ -189,9 +189,9 @@ test "no call is lost, and no hole is taken for silence" (seed: u32, margin: Few
   expect shown_calls == calls and shown_holes == holes
 }
 
-test "a threshold of 0 folds nothing" {
-  var picture = Picture.new(Settings { band, threshold: 0, height: 3 }, Moment.epoch())
-  picture.push(Moment.epoch(), Moment.from_ms(500), List.filled(7 * 500, u8(0)))
+test "the lowest threshold folds nothing that reaches it" {
+  var picture = Picture.new(Settings { band, threshold: 1, height: 3 }, Moment.epoch())
+  picture.push(Moment.epoch(), Moment.from_ms(500), List.filled(7 * 500, u8(1)))
   expect picture.end() == 500 and picture.ledger.folded() == 0s
 }
 

@@ -123,8 +123,8 @@ test "a late first batch interrupts a pass, unless that starts a whole pause lat
 
 test "a pass that reaches the last bin ends exactly where the band does" {
   band = Band { low_hz: 0.1, high_hz: 0.9, bin_count: 11 }
-  var picture = Picture.new(Settings { ..usual, band, threshold: 0 }, ms(0))
-  picture.push(ms(0), ms(1), List.filled(11, u8(0)))
+  var picture = Picture.new(Settings { ..usual, band, threshold: 1 }, ms(0))
+  picture.push(ms(0), ms(1), List.filled(11, u8(1)))
   expect picture.passes().map(pass => (pass.low_hz, pass.high_hz)) == [(0.1, 0.9)]
 }
 

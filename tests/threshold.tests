@@ -6,8 +6,8 @@ const usual = DecibelRange { floor_db: -90.0, ceiling_db: -20.0 }
 
 // Sets up a picture as README.md says to, or returns none if the threshold is refused.
 fn picture_for(range: DecibelRange, threshold_db: F32) -> Picture? {
-  settings = Settings { band, threshold: range.level(threshold_db), pass_limit: 5s }
-  Picture.new(settings, Moment.epoch()) catch _ { return none }
+  threshold = range.threshold(threshold_db) catch _ { return none }
+  Picture.new(Settings { band, threshold, pass_limit: 5s }, Moment.epoch())
 }
 
 // Adds a second of columns that have the same energy in every bin.
