@@ -1,4 +1,6 @@
 // Which rows a call shows in, when a row's edge is at or near a bin's.
+import big { Integer }
+
 import batview { Band, Picture, Settings }
 
 import ../helpers { ms }
@@ -40,4 +42,87 @@ test "a recorder's bins show in just the rows that they overlap" {
 test "a bin that overlaps a row by 0.04 Hz shows there" {
   band = Band { low_hz: 10_000.0, high_hz: 90_000.5, bin_count: 8 }
   expect call_in(1, band, 2).column(0) == [200, 200]
+}
+
+// The rows meet at about 2 kHz. A nudge of 12e-6 Hz to the band's top puts the edge between its
+// first two bins a billionth of their width from there.
+fn nudged(nudge: F64) -> Band {
+  Band { low_hz: 1000.0, high_hz: 4000.0 + nudge, bin_count: 3 }
+}
+
+test "an edge within a billionth of a bin's is taken to be that edge, and reported so" {
+  band = nudged(each(11e-6, -11e-6))
+  below = call_in(0, band, 2)
+  expect lit_rows(below) == [1] and lit_rows(call_in(1, band, 2)) == [0]
+
+  edge = below.passes()[0].high_hz
+  expect below.rows()[0].low_hz == edge and below.rows()[1].high_hz == edge
+}
+
+test "any larger overlap counts, from above or below" {
+  expect lit_rows(call_in(0, nudged(13e-6), 2)) == [0, 1]
+  expect lit_rows(call_in(1, nudged(-13e-6), 2)) == [0, 1]
+}
+
+test "rows that meet very near the band's own end aren't moved to it" {
+  picture = call_in(0, Band { low_hz: 1e-20, high_hz: 1.0, bin_count: 2 }, 2)
+  expect picture.rows()[0].low_hz.is_near(1e-10, 1e-20)
+}
+
+test "a band that's far narrower than its frequency has exact edges too" {
+  root = 10_000 + each(0..20)
+  band = Band { low_hz: F64(root.pow(2)), high_hz: F64((root + 1).pow(2)), bin_count: 2 * root + 1 }
+  expect lit_rows(call_in(root - 1, band, 2)) == [1] and lit_rows(call_in(root, band, 2)) == [0]
+}
+
+// A band of whole hertz and its rows, for working out overlaps with no rounding at all.
+data Axis { low: Int, high: Int, bin_count: Int, height: Int }
+
+const billion = 1_000_000_000
+
+// Compares a frequency, in billionths of a bin above the band's floor, with the edge that has
+// `rows_below`. That's low * (high / low) ^ (rows_below / height), so both are raised to the
+// height.
+fn Axis.compare(self, billionths: Int, rows_below: Int) -> Int {
+  unit = billion * @bin_count
+  frequency = Integer.from_int(@low * unit + (@high - @low) * billionths)
+  low = Integer.from_int(@low * unit).pow(@height - rows_below)
+  frequency.pow(@height).compare(low.mul(Integer.from_int(@high * unit).pow(rows_below)))
+}
+
+fn Axis.overlaps(self, bin: Int, y: Int) -> Bool {
+  @compare(bin * billion + 1, @height - y) < 0
+    and @compare((bin + 1) * billion - 1, @height - y - 1) > 0
+}
+
+fn expect_true_rows(axis: Axis) {
+  band = Band { low_hz: F64(axis.low), high_hz: F64(axis.high), bin_count: axis.bin_count }
+  for bin in 0..axis.bin_count {
+    expect lit_rows(call_in(bin, band, axis.height))
+      == List.filled_by(axis.height, y => y).filter(y => axis.overlaps(bin, y))
+  }
+}
+
+type Few = Int where 1 <= it <= 4
+type Small = Int where 1 <= it <= 30
+
+test "a call shows in every row that it overlaps, and in no other" (
+  low: Small,
+  width: Small,
+  bin_count: Small,
+  height: Small,
+) {
+  expect_true_rows(Axis { low: 1000 * low, high: 1000 * (low + width), bin_count, height })
+}
+
+// Edges seldom meet by chance. From a^2 to b^2, or a^3 to b^3, the rows meet at whole kilohertz.
+test "that's also so in bands whose rows meet at the edges of bins" (a: Few, step: Few, rows: Few) {
+  power = each(2, 3)
+  (low, high) = (a.pow(power), (a + step).pow(power))
+  expect_true_rows(Axis {
+    low: 1000 * low,
+    high: 1000 * high,
+    bin_count: high - low,
+    height: power * rows,
+  })
 }
