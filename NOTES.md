@@ -2,6 +2,7 @@
 
 ## Open questions
 - Should missing time interrupt a pass that the limit has already closed? With a limit of 2 s, record 0 to 2 all loud, and then nothing until 2.5. The ticket closes the pass at 2, and also keeps the rule that missing time less than one pause after a pass interrupts it. Doing both would change a closed pass, which rule 8 forbids. So the pass stays as it was reported, not interrupted. To flag it, either rule 8 has to let `is_interrupted` change, or the pass has to stay open for a pause longer.
+- Does rule 13 have to hold for bins that are narrower than about a millionth of their frequency, as in an FFT of millions of points? There, an F64's rounding can be more than a billionth of a bin, so a call can still be drawn a row too tall, or miss a row that it barely overlaps. It never fades. Holding the limit there would take arithmetic wider than F64, so README.md gives this as a limit.
 
 ## Rules that must always hold
 1. A call is never folded away. A column with any level at or above the threshold gets a pixel column to itself.
@@ -16,9 +17,9 @@
 10. With a pass limit, every loud column in a pass starts less than the limit after that pass starts.
 11. The pass limit never changes the picture's pixels, or its totals of time.
 12. With any threshold in decibels that's accepted, energy that reaches it is always a call, and energy a hundredth of the range or more below it never is.
+13. A call shows in every row that its frequencies overlap, and in no other. A row's edge that's within a billionth of a bin's width of the edge between two bins is that edge.
 
 ## Other rules
-- A bin that overlaps a row at all counts toward it, so one bin can show in several rows.
 - Every bin counts toward the threshold. To ignore a turbine's rumble, the caller leaves its bins out.
 - A silence is shown at full width until it's long enough to fold, so the picture's newest end can shrink.
 - Any slip in the timestamps is missing data, even a microsecond. So it also splits a pulse, and interrupts a pass.

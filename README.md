@@ -56,6 +56,8 @@ demo/main.stet is a longer program, which starts from decibels, saves its pictur
 | `picture.position_at(time)` | Returns the position of the pixel column that covers a time, or none if that's outside the recording or has scrolled away. |
 | `view.ticks(spacing)`, `view.passes()`, `picture.pass_at(position)`, `picture.row_of(hz)`, `picture.column(position)`, `picture.strip(position)` | Give ticks, passes, rows, raw levels and times, if you draw for yourself. A hole's levels are all 0, so check the strip's kind. Columns before `settled_end()` are final. |
 
+A call shows in every row that its bins overlap, and not in a row that they only touch. Where the edge between two rows is within a billionth of a bin's width of the edge between two bins, it's taken to be that edge, and `locate` and `rows` report it so. Any larger overlap counts. This is worked out in F64, whose rounding can be more than that limit if a bin is narrower than about a millionth of its frequency.
+
 A column is loud if any level is at or above the threshold. It joins the latest pass if it starts less than one `pause` after that pass ends, and less than any `pass_limit` after it starts. Otherwise it begins a new one. So with `pass_limit: 5s`, a bat that feeds for a minute counts as about twelve passes. The limit can cut a pulse, which then counts once in each pass, but it never cuts a column, so a pass can run over by part of one. A `Pass` has:
 
 | Field | Meaning |
@@ -111,15 +113,16 @@ The claims are below `Picture` in batview.stet, on the functions that are named 
 
 ## What's only tested
 - **Which quiet columns are folded:** that a silence folds once it's longer than `fold_after`, and keeps its margins. So it's also only tested that, rounding aside, the picture doesn't depend on how columns were cut into batches. Random recordings are compared with a plain version, and with other cuts of themselves at whole milliseconds.
-- **Frequencies in hertz:** that rows are spaced logarithmically and get the bins that overlap them, and `row_of`. The proofs know a row only by its bins.
+- **Frequencies in hertz:** that rows are spaced logarithmically and get the bins that overlap them, and `row_of`. The proofs know a row only by its bins. Random bands are compared with exact arithmetic, including bands whose rows meet at the edges of bins.
 - **The number of passes:** that calls with a whole pause between them are never counted as one pass. So it's also only tested that passes don't depend on the height, the history or the folds. Random nights are compared with a plain version, with a limit and without.
 - **The rest of a pass:** its pulses, its frequencies, its strongest level and whether it's interrupted, against the same plain version.
 - **That the limit changes no pixel and no total of time.** Random nights are compared with themselves without it.
 - **That `view.passes()` has just the passes in the window.**
 - **Which ticks there are,** and which of them say that a pass starts, against a plain version, and that their times are round.
 - **The drawn image:** `draw`, the ruler with its labels and lines, and the colors that tell a hole from a silence. The proofs stop at levels and kinds.
-- **The level** that an energy in decibels gets, and where `latest` puts its window.
+- **The level** that an energy in decibels gets. So it's also only tested, on random ranges, that energy which reaches an accepted threshold is always a call, and energy a hundredth of the range or more below it never is.
+- **Where `latest` puts its window.**
 - **Which reason a refusal gives.**
-- **That `push`, `mark_missing`, `convert`, `activity`, jumps, `ticks` and drawing don't panic,** on valid input or on input that they should refuse. Indexes, sizes and sums that aren't proved safe are checked at run time. A script runs a whole night, and finds every call again. Another counts a night of 100,000 passes, and jumps to each. A third cuts steady calling into passes, with a limit of five seconds and of a microsecond.
+- **That `push`, `mark_missing`, `convert`, `threshold`, `activity`, jumps, `ticks` and drawing don't panic,** on valid input or on input that they should refuse. Indexes, sizes and sums that aren't proved safe are checked at run time. A script runs a whole night, and finds every call again. Another counts a night of 100,000 passes, and jumps to each. A third cuts steady calling into passes, with a limit of five seconds and of a microsecond.
 
 A caller's mistake, such as an image buffer of the wrong size, panics.

@@ -39,7 +39,21 @@ internal fn Band.bin_middle(self, bin: Int) -> F64 {
   @bin_floor(bin) + (@bin_ceiling(bin) - @bin_floor(bin)) / 2.0
 }
 
-// A row of pixels. It covers every bin that overlaps its frequencies, however slightly.
+// Two edges that are within this much of a bin's width are the same edge.
+const edge_tolerance = 1e-9
+
+// Returns the edge between two bins that's `share` of the way up the logarithmic scale, if any.
+fn Band.bin_edge_at(self, share: F64) -> F64? {
+  // This counts bins from the band's floor, since in a narrow band, the rounding of a frequency in
+  // hertz can be more than the tolerance.
+  growth = (@high_hz - @low_hz) / @low_hz
+  bins_below = (growth.log1p() * share).expm1() / growth * F64(@bin_count)
+  bin = bins_below.round().to_int_clamped(0, @bin_count)
+  is_edge = 0 < bin < @bin_count and (bins_below - F64(bin)).abs() <= edge_tolerance
+  if is_edge { @bin_floor(bin) } else { none }
+}
+
+// A row of pixels. It covers every bin that overlaps its frequencies, and none that only touches.
 pub data Row { low_hz: F64, high_hz: F64, first_bin: Size, last_bin: Size }
 
 // The rows are in the screen's order, with the highest frequencies first.
@@ -123,9 +137,12 @@ fn rows_of(band: Band, height: Count) -> List<Row> {
   for y in 0..height {
     invariant covers_every_bin(rows, if y == height { 0 } else { last_bin + 1 }, band.bin_count)
 
-    // In a very narrow band, rounding could otherwise put a row's floor above its ceiling.
     rows_below = height - 1 - y
-    low_hz = min(band.low_hz * (octaves * F64(rows_below) / F64(height)).exp2(), high_hz)
+    edge_hz = band.bin_edge_at(F64(rows_below) / F64(height))
+      else (band.low_hz * (octaves * F64(rows_below) / F64(height)).exp2())
+
+    // In a very narrow band, rounding could otherwise put a row's floor above its ceiling.
+    low_hz = min(edge_hz, high_hz)
     var first_bin = last_bin
     while first_bin > 0 and (rows_below == 0 or band.bin_floor(first_bin) > low_hz) {
       first_bin -= 1
