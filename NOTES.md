@@ -23,6 +23,7 @@
 - Every bin counts toward the threshold. To ignore a turbine's rumble, the caller leaves its bins out.
 - A silence is shown at full width until it's long enough to fold, so the picture's newest end can shrink.
 - Any slip in the timestamps is missing data, even a microsecond. So it also splits a pulse, and interrupts a pass.
+- A later time is always believed, however much it skips, and can't be taken back.
 - Missing time counts as folded, with a mark and a total of its own.
 - Missing data ends a silence. The quiet columns on each side are judged separately, and keep their own margins.
 - Every pixel column of a gap covers the whole gap. It shows each row's strongest level there, and a click gives the gap's start and end.

@@ -72,6 +72,17 @@ A column is loud if any level is at or above the threshold. It joins the latest 
 
 Work out each batch's times from its sample count, and not from a clock that jitters. A batch that starts a microsecond late leaves a mark and interrupts any pass near it, and one that starts early is refused.
 
+A later time is always believed, by `push` and by `mark_missing`, and can't be taken back. So after one batch that's dated a day late, that day is missing, and every batch from it is refused. If your recorder's dates can be wrong, check how much a batch would skip before you add it, against the longest break that you expect:
+
+```stet
+skipped = start - picture.ledger.end
+if skipped > 6h {
+  Log.line("left out the batch at {start}, which would skip {skipped}")
+} else {
+  picture.push(start, end, levels)
+}
+```
+
 Only the newest `history` pixel columns can be viewed, and older ones go without warning. The default can be filled by six seconds of steady calling. Passes are always kept, but to keep a whole night's pixels, raise it, or save the columns up to `settled_end()` after each batch. For that, `history` has to hold a batch, `fold_after` and a gap together.
 
 | Setting | Default | Meaning |

@@ -309,7 +309,7 @@ pub fn Picture.latest(self, width: Count) -> View { @view(@end() - width, width)
 
 // Adds one or more columns of the recording, which share the time from start to end equally. Each
 // has a level for every bin of the band, lowest first. Any time between the picture's end and start
-// is marked as missing.
+// is marked as missing, however long it is, and that can't be taken back.
 pub fn Picture.push(edit self, start: Moment, end: Moment, levels: [u8]) fails BadInput {
   spec count = levels.size / (old @settings).band.bin_count
   claim succeeds

@@ -76,6 +76,23 @@ test "input that's refused changes nothing" {
   expect picture.strip(0) == before.strip(0) and picture.column(0) == before.column(0)
 }
 
+test "a batch that's dated a day late is believed, and can't be taken back" {
+  var picture = Picture.new(tiny, ms(0))
+  picture.push(ms(0), ms(1000), [200, 0, 0])
+
+  // This is how README.md has a caller check first.
+  start = ms(86_401_000)
+  skipped = start - picture.ledger.end
+  picture.push(start, start + 1s, [200, 0, 0])
+  expect skipped == 86_400s and picture.ledger.missing == skipped
+
+  before = copy picture
+  expect picture.push(ms(2000), ms(3000), [200, 0, 0]) fails :overlaps(end)
+    and end == ms(86_402_000)
+  expect picture.ledger == before.ledger and picture.passes() == before.passes()
+  expect sketch(picture) == "|??|"
+}
+
 test "a band that starts at 0 Hz is refused" {
   expect Picture.new(
     Settings { ..tiny, band: Band { ..tiny.band, low_hz: 0.0 } },
