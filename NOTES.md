@@ -1,7 +1,6 @@
 # Notes
 
 ## Open questions
-- Should missing time interrupt a pass that the limit has already closed? With a limit of 2 s, record 0 to 2 all loud, and then nothing until 2.5. The ticket closes the pass at 2, and also keeps the rule that missing time less than one pause after a pass interrupts it. Doing both would change a closed pass, which rule 8 forbids. So the pass stays as it was reported, not interrupted. To flag it, either rule 8 has to let `is_interrupted` change, or the pass has to stay open for a pause longer.
 - Does rule 13 have to hold for bins that are narrower than about a millionth of their frequency, as in an FFT of millions of points? There, an F64's rounding can be more than a billionth of a bin, so a call can still be drawn a row too tall, or miss a row that it barely overlaps. It never fades. Holding the limit there would take arithmetic wider than F64, so README.md gives this as a limit.
 
 ## Rules that must always hold
@@ -10,7 +9,7 @@
 3. No time is lost or counted twice. Displayed and folded durations add up exactly to the elapsed time.
 4. A time when nothing was recorded never passes for a time when no bats flew.
 5. A click or a tick gives the time and frequency of what's drawn there, however often the buffer has wrapped.
-6. The picture depends only on the columns and their times, and not on how they were cut into batches. Input that's refused changes nothing.
+6. The picture depends only on the columns and their times, and not on how they were cut into batches, except that where a batch's own times were rounded, another cut may move a time by a microsecond, and so tip an exact tie with the pause or the limit. Input that's refused changes nothing.
 7. Every loud column is in exactly one pass, and every pass begins and ends with a loud column.
 8. A pass that's no longer open never changes or disappears.
 9. However the night is cut into periods, their passes, recorded time and missing time add up exactly to the night's.
@@ -28,7 +27,7 @@
 - Missing data ends a silence. The quiet columns on each side are judged separately, and keep their own margins.
 - Every pixel column of a gap covers the whole gap. It shows each row's strongest level there, and a click gives the gap's start and end.
 - Holes that follow each other make one gap. A click on it has no level.
-- The times of columns inside a batch are rounded down to a microsecond. So if columns don't last whole microseconds, cutting the batches elsewhere can move a time by one.
+- The times of columns inside a batch are rounded down to a microsecond.
 - Settings are refused if the band doesn't rise from above 0 Hz, if the threshold is level 0, if a fold could make a silence wider, or if the pause or a pass limit isn't above zero. The limit may be shorter than the pause, or than a column.
 - An energy outside the range of decibels takes level 0 or 255. A NaN is refused.
 - A loud column joins the latest pass if it starts less than one pause after that pass ends, whether the time between was quiet or missing, and less than any limit after that pass starts. By default there's no limit.
