@@ -104,13 +104,6 @@ internal proof fn a_silent_night_has_no_passes(picture: Picture) {
   }
 
   claim picture.passes().size == 0
-
-  unfold passes.are_of(
-    picture.passes(),
-    picture.recorded,
-    picture.settings.threshold,
-    picture.settings.pass_limit,
-  )
 }
 
 // No pass has any part of a call that starts the limit or more after it does.
