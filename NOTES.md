@@ -1,8 +1,5 @@
 # Notes
 
-## Open questions
-- Does rule 13 have to hold for bins that are narrower than about a millionth of their frequency, as in an FFT of millions of points? There, an F64's rounding can be more than a billionth of a bin, so a call can still be drawn a row too tall, or miss a row that it barely overlaps. It never fades. Holding the limit there would take arithmetic wider than F64, so README.md gives this as a limit.
-
 ## Rules that must always hold
 1. A call is never folded away. A column with any level at or above the threshold gets a pixel column to itself.
 2. A brief or narrow call never fades when rows or columns are merged. Each pixel shows the strongest level that it covers, and every frequency is covered by some pixel.
@@ -16,7 +13,7 @@
 10. With a pass limit, every loud column in a pass starts less than the limit after that pass starts.
 11. The pass limit never changes the picture's pixels, or its totals of time.
 12. With any threshold in decibels that's accepted, energy that reaches it is always a call, and energy a hundredth of the range or more below it never is.
-13. A call shows in every row that its frequencies overlap, and in no other. A row's edge that's within a billionth of a bin's width of the edge between two bins is that edge.
+13. A call shows in every row that its frequencies overlap, and in no other. A row's edge that's within a billionth of a bin's width of the edge between two bins is that edge. Where a bin is narrower than about a millionth of its frequency, rounding may draw a call a row too tall, or leave out a row that it barely overlaps, but it still never fades.
 
 ## Other rules
 - Every bin counts toward the threshold. To ignore a turbine's rumble, the caller leaves its bins out.
