@@ -1,4 +1,4 @@
-import ./helpers { ms, play, played, sketch, tiny }
+import ./helpers/basics { earliest, latest, ms, play, played, sketch, tiny }
 
 test "each column is painted with its highest frequencies at the top" {
   var picture = Picture.new(tiny, ms(0))
@@ -47,8 +47,6 @@ test "holes that follow each other make one gap, even if it's the only pixel col
 }
 
 test "the earliest and latest possible times add up" {
-  earliest = try Moment.checked_from_micros(-(1 << 59))
-  latest = try Moment.checked_from_micros(1 << 59)
   var picture = Picture.new(tiny, earliest)
   picture.push(earliest, latest, List.filled(3 * 32, u8(200)))
   expect picture.strip(16).start == ms(0) and picture.strip(31).end == latest

@@ -1,4 +1,4 @@
-import ./helpers { ms }
+import ./helpers/basics { ms }
 
 test "a recorder that stays stopped takes no more memory" {
   var holes = Holes.new()

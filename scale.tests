@@ -1,6 +1,6 @@
 import random
 
-type Small = Int where 1 <= it <= 80
+type UpTo80 = Int where 1 <= it <= 80
 
 const four_octaves = Band { low_hz: 1000.0, high_hz: 16_000.0, bin_count: 15 }
 
@@ -47,7 +47,7 @@ test "a band has to rise from above 0 Hz to a finite frequency" {
   expect not Band { low_hz, high_hz, bin_count: 4 }.is_valid()
 }
 
-test "every row spans the same ratio, and they fill the band" (first: Small, height: Small) {
+test "every row spans the same ratio, and they fill the band" (first: UpTo80, height: UpTo80) {
   band = Band.of_fft(250_000, 1024, first, 511)
   rows = Scale.new(band, height).rows
   expect rows[0].high_hz == band.high_hz and rows[height - 1].low_hz == band.low_hz
@@ -59,9 +59,9 @@ test "every row spans the same ratio, and they fill the band" (first: Small, hei
 }
 
 test "a pixel is the strongest bin that overlaps it" (
-  first: Small,
-  bin_count: Small,
-  height: Small,
+  first: UpTo80,
+  bin_count: UpTo80,
+  height: UpTo80,
   seed: u32,
 ) {
   // Bin k of this FFT runs from 2k - 1 to 2k + 1 Hz.
@@ -92,8 +92,8 @@ test "a call in a single bin shows at full strength" {
 test "any valid band has rows that fall in order, and a row for each of its frequencies" (
   a: F64,
   b: F64,
-  bin_count: Small,
-  height: Small,
+  bin_count: UpTo80,
+  height: UpTo80,
   share: u8,
 ) {
   band = Band { low_hz: min(a.abs(), b.abs()), high_hz: max(a.abs(), b.abs()), bin_count }
@@ -101,9 +101,9 @@ test "any valid band has rows that fall in order, and a row for each of its freq
 }
 
 test "a band that's as narrow as a float allows still has rows in order" (
-  low: Small,
-  steps: Small,
-  height: Small,
+  low: UpTo80,
+  steps: UpTo80,
+  height: UpTo80,
 ) {
   low_hz = 1000.0 / F64(low)
   band = Band { low_hz, high_hz: F64.from_bits(low_hz.bits() + u64(steps)), bin_count: 3 }

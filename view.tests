@@ -1,5 +1,5 @@
 import ./batview { Settings }
-import ./helpers { ms, play, played, tiny }
+import ./helpers/basics { Note, UpTo50, ms, play, played, score_of, tiny }
 
 test "a click gives the time and frequency of a call, a silence or a hole" {
   picture = played("#..........#   #")
@@ -118,19 +118,11 @@ test "a window with nothing at full width has no ticks" {
   expect picture.latest(10).ticks(1).is_empty()
 }
 
-type Note = call | pause | silence | hole
-type Small = Int where 1 <= it <= 50
-
-fn score_of(notes: [Note]) -> Text {
-  scores = ["#######", "...", "............", "   "]
-  notes.map(note => scores[Int(note)]).join("")
-}
-
 test "ticks are apart, in order, and agree with a click" (
   notes: List<Note>,
-  back: Small,
-  width: Small,
-  spacing: Small,
+  back: UpTo50,
+  width: UpTo50,
+  spacing: UpTo50,
 ) {
   picture = played(score_of(notes))
   view = picture.view(picture.end() - back, width)
@@ -157,9 +149,9 @@ test "ticks are apart, in order, and agree with a click" (
 
 test "every pixel has the color of what a click finds there" (
   notes: List<Note>,
-  back: Small,
-  width: Small,
-  height: Small,
+  back: UpTo50,
+  width: UpTo50,
+  height: UpTo50,
 ) {
   var picture = Picture.new(Settings { ..tiny, height }, ms(0))
   play(edit picture, score_of(notes))
@@ -239,9 +231,9 @@ test "the ruler's bar tells missing data from silence" {
 
 test "the ruler's bar is under the gaps that a click finds, and its ticks are the view's" (
   notes: List<Note>,
-  history: Small,
-  back: Small,
-  width: Small,
+  history: UpTo50,
+  back: UpTo50,
+  width: UpTo50,
 ) {
   var picture = Picture.new(Settings { ..tiny, history }, ms(0))
   play(edit picture, score_of(notes))
@@ -263,9 +255,9 @@ test "the ruler's bar is under the gaps that a click finds, and its ticks are th
 
 test "a pass's line is three high, under just the columns where a click finds it, and hides nothing" (
   notes: List<Note>,
-  history: Small,
-  pause: Small,
-  back: Small,
+  history: UpTo50,
+  pause: UpTo50,
+  back: UpTo50,
   width: u8,
 ) {
   var picture = Picture.new(Settings { ..tiny, history, pause: pause * 1ms }, ms(0))

@@ -1,13 +1,11 @@
 // Runs a night of 100,000 passes and as many holes, and then counts them and jumps to each.
 import batview { Band, Picture, Settings }
 
+import ./checks { check }
+
 const pass_count = 100_000
 const bin_count = 236
 const cycle = 400ms  // Each has 300 columns of a millisecond, and then a hole.
-
-fn check(is_met: Bool, what: Str) {
-  if not is_met { panic("{what}") }
-}
 
 fn main() {
   settings = Settings { band: Band.of_fft(384_000, 512, 20, 255), threshold: 100, pause: 100ms }

@@ -1,11 +1,9 @@
 // Runs a bat that never stops calling, with a survey's limit and with the shortest there can be.
 import batview { Band, Picture, Settings }
 
-const bin_count = 236
+import ./checks { check }
 
-fn check(is_met: Bool, what: Str) {
-  if not is_met { panic("{what}") }
-}
+const bin_count = 236
 
 // Each column lasts a millisecond, and each pass should last `length`.
 fn feed(seconds: Int, pass_limit: Duration, length: Duration) {

@@ -3,6 +3,8 @@ import random
 
 import batview { Band, Picture, Settings }
 
+import ./checks { check }
+
 const columns_per_second = 1500
 const seconds = 12 * 3600
 const bin_count = 236
@@ -14,10 +16,6 @@ fn is_missing(second: Int) -> Bool { second % 3600 >= 3590 }
 fn call_column(second: Int) -> Int { second * 7 % columns_per_second }
 
 fn call_bin(second: Int) -> Int { second % bin_count }
-
-fn check(is_met: Bool, what: Str) {
-  if not is_met { panic("{what}") }
-}
 
 fn main() {
   settings = Settings { band: Band.of_fft(384_000, 512, 20, 255), threshold: 100, history: 20_000 }

@@ -3,6 +3,8 @@ import random
 
 import batview { Band, Kind, Picture, Settings }
 
+import ../helpers/basics { expect_same_picture, us }
+
 // A column of the recording, with its times in microseconds.
 data Column { start: Int, end: Int, levels: List<u8> }
 
@@ -129,12 +131,12 @@ test "a picture agrees with the plain version after every call" (
   for _ in 0..20 {
     if rng.chance(0.2) { now += 1 + rng.below(3) * 5000 }
     if rng.chance(0.15) {
-      picture.mark_missing(Moment.epoch() + now * 1us)
+      picture.mark_missing(us(now))
     } else {
       levels = random_levels(edit rng, settings.threshold)
       count = levels.size / 7
       length = count + rng.below(2) * rng.below(9000)
-      picture.push(Moment.epoch() + now * 1us, Moment.epoch() + (now + length) * 1us, levels)
+      picture.push(us(now), us(now + length), levels)
       for i in 0..count {
         columns.push(Column {
           start: now + length * i / count,
@@ -222,12 +224,6 @@ test "how columns are cut into batches makes no difference" (seed: u32, margin: 
 
   singly = pushed(settings, levels, edit rng, 1)
   for most in [3, 20, 100, 1_000_000] {
-    picture = pushed(settings, levels, edit rng, most)
-    expect picture.ledger == singly.ledger
-    expect picture.end() == singly.end() and picture.settled_end() == singly.settled_end()
-    for position in picture.first()..picture.end() {
-      expect picture.strip(position) == singly.strip(position)
-      expect picture.column(position) == singly.column(position)
-    }
+    expect_same_picture(pushed(settings, levels, edit rng, most), singly)
   }
 }

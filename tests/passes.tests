@@ -5,12 +5,10 @@ import random
 
 import batview { Activity, Band, Pass, Picture, Settings }
 
-type Small = Int where 1 <= it <= 30
+import ../helpers/basics { UpTo30, expect_same_picture, us }
 
 const band = Band { low_hz: 1000.0, high_hz: 6000.0, bin_count: 5 }
 const threshold = u8(100)
-
-fn us(count: Int) -> Moment { Moment.epoch() + count * 1us }
 
 data Column { start: Int, end: Int, levels: List<u8> }
 
@@ -113,9 +111,9 @@ fn random_settings(pause: Int, limit: Int?, history: Int, edit rng: random.Rng) 
 
 test "passes agree with the plain version after every call" (
   seed: u32,
-  pause: Small,
-  some_limit: Small,
-  history: Small,
+  pause: UpTo30,
+  some_limit: UpTo30,
+  history: UpTo30,
 ) {
   limit = with_and_without(some_limit)
   var rng = random.new(seed), night = Night { start: -50, end: -50 }
@@ -143,8 +141,8 @@ fn random_night(seed: u32, pause: Int, limit: Int?, history: Int) -> (Night, Pic
 // This looks for the harm itself, and knows nothing of the pause.
 test "each call in the picture is counted once, in a pass that begins and ends with one" (
   seed: u32,
-  pause: Small,
-  limit: Small,
+  pause: UpTo30,
+  limit: UpTo30,
 ) {
   (_, picture) = random_night(seed, pause, with_and_without(limit), 2000)
   calls = List
@@ -162,8 +160,8 @@ test "each call in the picture is counted once, in a pass that begins and ends w
 
 test "no call is counted in a pass that began the limit or more before it" (
   seed: u32,
-  pause: Small,
-  limit: Small,
+  pause: UpTo30,
+  limit: UpTo30,
 ) {
   (night, picture) = random_night(seed, pause, limit, 1)
   for call in night.columns.filter(column => column.is_loud()) {
@@ -174,26 +172,21 @@ test "no call is counted in a pass that began the limit or more before it" (
 
 test "the limit changes no pixel, and no total of time" (
   seed: u32,
-  pause: Small,
-  limit: Small,
+  pause: UpTo30,
+  limit: UpTo30,
   history: u8,
 ) {
   (_, limited) = random_night(seed, pause, limit, Int(history) + 1)
   (_, unlimited) = random_night(seed, pause, none, Int(history) + 1)
-  expect limited.ledger == unlimited.ledger
-  expect limited.end() == unlimited.end() and limited.settled_end() == unlimited.settled_end()
-  for position in unlimited.first()..unlimited.end() {
-    expect limited.strip(position) == unlimited.strip(position)
-    expect limited.column(position) == unlimited.column(position)
-  }
+  expect_same_picture(limited, unlimited)
 }
 
 test "the periods of a night agree with the plain version, and add up to the ledger" (
   seed: u32,
-  pause: Small,
-  some_limit: Small,
-  history: Small,
-  longest: Small,
+  pause: UpTo30,
+  some_limit: UpTo30,
+  history: UpTo30,
+  longest: UpTo30,
 ) {
   limit = with_and_without(some_limit)
   (night, picture) = random_night(seed, pause, limit, history)
@@ -222,9 +215,9 @@ test "the periods of a night agree with the plain version, and add up to the led
 
 test "jumps and positions agree with a plain search, at every time" (
   seed: u32,
-  pause: Small,
-  limit: Small,
-  history: Small,
+  pause: UpTo30,
+  limit: UpTo30,
+  history: UpTo30,
 ) {
   (night, picture) = random_night(seed, pause, with_and_without(limit), history)
   positions = List.filled_by(picture.end() - picture.first(), i => picture.first() + i)
@@ -239,8 +232,8 @@ test "jumps and positions agree with a plain search, at every time" (
 
 test "a click gives the pass whose time it's in" (
   seed: u32,
-  pause: Small,
-  limit: Small,
+  pause: UpTo30,
+  limit: UpTo30,
   history: u8,
 ) {
   (_, picture) = random_night(seed, pause, with_and_without(limit), Int(history) + 1)
@@ -254,11 +247,11 @@ test "a click gives the pass whose time it's in" (
 
 test "a window has the passes that a click in it can find, wherever it is" (
   seed: u32,
-  pause: Small,
-  limit: Small,
-  history: Small,
-  back: Small,
-  width: Small,
+  pause: UpTo30,
+  limit: UpTo30,
+  history: UpTo30,
+  back: UpTo30,
+  width: UpTo30,
 ) {
   (_, picture) = random_night(seed, pause, with_and_without(limit), history)
   for left in [picture.end() - back, picture.end(), Int.min_value(), Int.max_value()] {

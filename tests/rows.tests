@@ -3,7 +3,7 @@ import big { Integer }
 
 import batview { Band, Picture, Settings }
 
-import ../helpers { ms }
+import ../helpers/basics { UpTo30, ms }
 
 // Returns a picture of one column, with level 200 in one bin and 0 in the rest.
 fn call_in(bin: Int, band: Band, height: Int) -> Picture {
@@ -104,13 +104,12 @@ fn expect_true_rows(axis: Axis) {
 }
 
 type Few = Int where 1 <= it <= 4
-type Small = Int where 1 <= it <= 30
 
 test "a call shows in every row that it overlaps, and in no other" (
-  low: Small,
-  width: Small,
-  bin_count: Small,
-  height: Small,
+  low: UpTo30,
+  width: UpTo30,
+  bin_count: UpTo30,
+  height: UpTo30,
 ) {
   expect_true_rows(Axis { low: 1000 * low, high: 1000 * (low + width), bin_count, height })
 }

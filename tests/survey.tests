@@ -1,7 +1,7 @@
 // Worked examples of a survey's passes. Times are in milliseconds, and a column lasts 100.
 import batview { Activity, BackwardPeriod, Band, Pass, Picture, Settings, View }
 
-import ../helpers { ms }
+import ../helpers/basics { earliest, latest, ms }
 
 const usual = Settings {
   band: Band { low_hz: 20e3, high_hz: 60e3, bin_count: 4 },
@@ -129,7 +129,6 @@ test "a pass that reaches the last bin ends exactly where the band does" {
 }
 
 test "a pass at the latest possible time is open, however long the pause" {
-  latest = try Moment.checked_from_micros(1 << 59)
   var picture = Picture.new(Settings { ..usual, pause: each(1us, 1us * (1 << 60)) }, latest - 2us)
   picture.push(latest - 2us, latest, List.filled(8, u8(200)))
   expect states(picture) == [(true, false)]
@@ -151,8 +150,6 @@ fn activity(pass_count: Int, recorded: Duration, missing: Duration) -> Activity 
 }
 
 test "a period can run from the earliest time to the latest" {
-  earliest = try Moment.checked_from_micros(-(1 << 59))
-  latest = try Moment.checked_from_micros(1 << 59)
   expect broken_night().activity(earliest, latest) == activity(3, 8700ms, 2300ms)
 
   var picture = Picture.new(usual, earliest)
@@ -304,7 +301,6 @@ test "a hole doesn't change a pass that the limit has closed, even less than a p
 }
 
 test "the longest limit doesn't close a pass at the latest possible time" {
-  latest = try Moment.checked_from_micros(1 << 59)
   var picture = Picture.new(Settings { ..usual, pass_limit: 1us * (1 << 60) }, latest - 2us)
   picture.push(latest - 2us, latest, List.filled(8, u8(200)))
   expect states(picture) == [(true, false)]

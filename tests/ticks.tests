@@ -1,20 +1,9 @@
 // Compares a window's ticks with a plain version, which knows the picture only by clicking on it.
 import batview { Picture, Settings, Spot, Tick, View }
 
-import ../helpers { ms, play, tiny }
+import ../helpers/basics { Note, UpTo50, earliest, latest, ms, play, score_of, tiny }
 
-type Small = Int where 1 <= it <= 50
 type Margin = Int where 0 <= it <= 2
-type Note = call | pause | silence | long_silence | hole | long_hole
-
-table score_of(note: Note) -> Text {
-  :call         => "#######"
-  :pause        => "..."
-  :silence      => ".".repeat(12)
-  :long_silence => ".".repeat(30)
-  :hole         => " "
-  :long_hole    => " ".repeat(20)
-}
 
 // Returns what's at x, even if that's outside the window.
 fn spot_at(view: View, x: Int) -> Spot? { view.picture.view(view.left + x, 1).locate(0, 0) }
@@ -68,19 +57,19 @@ fn plain_ticks(view: View, spacing: Int) -> List<Tick> {
 
 test "ticks agree with the plain version as the picture scrolls" (
   notes: List<Note>,
-  history: Small,
+  history: UpTo50,
   margin: Margin,
-  back: Small,
-  width: Small,
-  spacing: Small,
-  pause: Small,
-  limit: Small,
+  back: UpTo50,
+  width: UpTo50,
+  spacing: UpTo50,
+  pause: UpTo50,
+  limit: UpTo50,
 ) {
   pass_limit = each(none, some(limit * 1ms))
   settings = Settings { ..tiny, history, margin: u32(margin), pause: pause * 1ms, pass_limit }
   var picture = Picture.new(settings, ms(0))
   for note in notes {
-    play(edit picture, score_of(note))
+    play(edit picture, note.score())
     for left in [picture.end() - back, picture.first()] {
       view = picture.view(left, width)
       expect view.ticks(spacing) == plain_ticks(view, spacing)
@@ -92,9 +81,9 @@ test "ticks agree with the plain version as the picture scrolls" (
 test "no tick is lost to one where less time was skipped, unless a pass starts there" (
   notes: List<Note>,
   margin: Margin,
-  spacing: Small,
+  spacing: UpTo50,
 ) {
-  score = notes.map(note => score_of(note)).join("")
+  score = score_of(notes)
   width = tiny.gap_width * score.size + 1  // Nothing scrolls away.
   var picture = Picture.new(Settings { ..tiny, history: width, margin: u32(margin) }, ms(0))
   play(edit picture, score)
@@ -120,11 +109,11 @@ test "no tick is lost to one where less time was skipped, unless a pass starts t
 
 test "a pass loses its tick only to an earlier pass" (
   notes: List<Note>,
-  pause: Small,
-  spacing: Small,
+  pause: UpTo50,
+  spacing: UpTo50,
 ) {
   var picture = Picture.new(Settings { ..tiny, history: 8192, pause: pause * 1ms }, ms(0))
-  play(edit picture, notes.map(note => score_of(note)).join(""))
+  play(edit picture, score_of(notes))
   starts = picture.view(0, picture.end() + 1).ticks(spacing).filter(tick => tick.starts_pass)
   for pass in picture.passes().filter(pass => pass.first_position >= picture.first()) {
     expect starts.any(tick => 0 <= pass.first_position - tick.x < spacing)
@@ -150,8 +139,6 @@ test "a round time inside a column is ticked there, before 1970 too" {
 }
 
 test "a column that lasts from the earliest time to the latest has a tick and a ruler" {
-  earliest = try Moment.checked_from_micros(-(1 << 59))
-  latest = try Moment.checked_from_micros(1 << 59)
   var picture = Picture.new(tiny, earliest)
   picture.push(earliest, latest - 1us, [200, 0, 0])
   picture.push(latest - 1us, latest, [200, 0, 0])
