@@ -1,113 +1,10 @@
-// Compares a picture's passes with a plain version, which keeps the whole recording and works them
-// out afresh. Times are in microseconds, and so short that they often differ by exactly one pause,
-// or by the limit.
 import random
 
-import batview { Activity, Band, Pass, Picture, Settings }
+import batview { Activity, Pass, Picture }
 
 import ../helpers/basics { UpTo30, expect_same_picture, us }
-
-const band = Band { low_hz: 1000.0, high_hz: 6000.0, bin_count: 5 }
-const threshold = u8(100)
-
-data Column { start: Int, end: Int, levels: List<u8> }
-
-fn Column.is_loud(self) -> Bool { @levels.any(level => level >= threshold) }
-
-// All that a picture was given. A time is missing if no column covers it.
-data Night { start: Int, end: Int, columns: List<Column> = [] }
-
-fn Night.missing_times(self) -> List<Int> {
-  var is_missing = List.filled(@end - @start, true)
-  for column in @columns {
-    is_missing[column.start - @start..column.end - @start].fill(false)
-  }
-
-  List.filled_by(is_missing.size, i => @start + i).filter(time => is_missing[time - @start])
-}
-
-// The positions are left at 0, since this knows nothing of the layout.
-fn Night.passes(self, pause: Int, limit: Int?) -> List<Pass> {
-  longest = limit else @end - @start + 1  // This is longer than the night.
-  var groups = List<List<Column>>(), latest_start = 0, latest_end = 0
-  for column in @columns.filter(column => column.is_loud()) {
-    if groups.is_empty()
-        or column.start - latest_end >= pause
-        or column.start - latest_start >= longest {
-      groups.push([])
-      latest_start = column.start
-    }
-
-    groups[groups.size - 1].push(column)
-    latest_end = column.end
-  }
-
-  missing = @missing_times()
-  groups.map(group => {
-    start = group[0].start
-    end = group[group.size - 1].end
-    peak_level = group.flat_map(column => column.levels).max() else 0
-    bins = [0, 1, 2, 3, 4].filter(bin => group.any(column => column.levels[bin] >= threshold))
-    peak_bins = bins.filter(bin => group.any(column => column.levels[bin] == peak_level))
-    closing_time = min(end + pause, start + longest)  // Nothing from then on may change it.
-    Pass {
-      start: us(start),
-      end: us(end),
-      first_position: 0,
-      last_position: 0,
-      pulse_count: group.count(column => not group.any(other => other.end == column.start)),
-      low_hz: F64(1000 + 1000 * bins[0]),
-      high_hz: F64(2000 + 1000 * bins[bins.size - 1]),
-      peak_level,
-      peak_hz: F64(1500 + 1000 * peak_bins[0]),
-      is_interrupted: missing.any(time => start - pause <= time < closing_time),
-      is_open: @end < closing_time,
-    }
-  })
-}
-
-// Gives the picture a random batch or hole, and adds it to the night.
-fn advance(edit picture: Picture, edit night: Night, edit rng: random.Rng) {
-  if rng.chance(0.25) { night.end += rng.below(12) }
-  if rng.chance(0.15) {
-    picture.mark_missing(us(night.end))
-    return
-  }
-
-  start = night.end
-  length = 1 + rng.below(2)
-  loud_chance = [0.0, 0.0, 0.02, 0.2][rng.below(4)]
-  loud: [u8; 4] = [100, 101, 255, 255]
-  levels = List.filled_by(
-    5 * (1 + rng.below(if rng.chance(0.5) { 2 } else { 20 })),
-    _ => if rng.chance(loud_chance) { loud[rng.below(4)] } else { u8(99 * rng.below(2)) },
-  )
-  for column in levels.chunks(5) {
-    night.columns.push(Column { start: night.end, end: night.end + length, levels: column })
-    night.end += length
-  }
-
-  picture.push(us(start), us(night.end), levels)
-}
-
-// Runs a test once with no limit, and once with this one.
-fn with_and_without(limit: Int) -> Int? { each(none, some(limit)) }
-
-fn random_settings(pause: Int, limit: Int?, history: Int, edit rng: random.Rng) -> Settings {
-  margin = rng.below(3)
-  gap_width = 1 + rng.below(3)
-  Settings {
-    band,
-    threshold,
-    height: 1 + rng.below(6),
-    history,
-    fold_after: 2 * margin + gap_width + rng.below(6),
-    margin: u32(margin),
-    gap_width,
-    pause: pause * 1us,
-    pass_limit: limit.map(micros => micros * 1us),
-  }
-}
+import ../helpers/random_nights { advance, random_night, random_settings, with_and_without }
+import ../plain/passes { Night, threshold }
 
 test "passes agree with the plain version after every call" (
   seed: u32,
@@ -125,17 +22,6 @@ test "passes agree with the plain version after every call" (
     expect picture.passes().map(pass => Pass { ..pass, first_position: 0, last_position: 0 })
       == night.passes(pause, limit)
   }
-}
-
-// Returns a random night, and its picture.
-fn random_night(seed: u32, pause: Int, limit: Int?, history: Int) -> (Night, Picture) {
-  var rng = random.new(seed), night = Night { start: -50, end: -50 }
-  var picture = Picture.new(random_settings(pause, limit, history, edit rng), us(night.start))
-  for _ in 0..rng.below(25) {
-    advance(edit picture, edit night, edit rng) catch e { panic("{e}") }
-  }
-
-  (night, picture)
 }
 
 // This looks for the harm itself, and knows nothing of the pause.
@@ -164,7 +50,7 @@ test "no call is counted in a pass that began the limit or more before it" (
   limit: UpTo30,
 ) {
   (night, picture) = random_night(seed, pause, limit, 1)
-  for call in night.columns.filter(column => column.is_loud()) {
+  for call in night.columns.filter(column => column.is_loud(threshold)) {
     pass = try picture.passes().first_where(pass => pass.start <= us(call.start) < pass.end)
     expect us(call.start) - pass.start < limit * 1us and us(call.end) <= pass.end
   }

@@ -1,9 +1,8 @@
 // Which rows a call shows in, when a row's edge is at or near a bin's.
-import big { Integer }
-
 import batview { Band, Picture, Settings }
 
 import ../helpers/basics { UpTo30, ms }
+import ../plain/rows { Axis }
 
 // Returns a picture of one column, with level 200 in one bin and 0 in the rest.
 fn call_in(bin: Int, band: Band, height: Int) -> Picture {
@@ -73,26 +72,6 @@ test "a band that's far narrower than its frequency has exact edges too" {
   root = 10_000 + each(0..20)
   band = Band { low_hz: F64(root.pow(2)), high_hz: F64((root + 1).pow(2)), bin_count: 2 * root + 1 }
   expect lit_rows(call_in(root - 1, band, 2)) == [1] and lit_rows(call_in(root, band, 2)) == [0]
-}
-
-// A band of whole hertz and its rows, for working out overlaps with no rounding at all.
-data Axis { low: Int, high: Int, bin_count: Int, height: Int }
-
-const billion = 1_000_000_000
-
-// Compares a frequency, in billionths of a bin above the band's floor, with the edge that has
-// `rows_below`. That's low * (high / low) ^ (rows_below / height), so both are raised to the
-// height.
-fn Axis.compare(self, billionths: Int, rows_below: Int) -> Int {
-  unit = billion * @bin_count
-  frequency = Integer.from_int(@low * unit + (@high - @low) * billionths)
-  low = Integer.from_int(@low * unit).pow(@height - rows_below)
-  frequency.pow(@height).compare(low.mul(Integer.from_int(@high * unit).pow(rows_below)))
-}
-
-fn Axis.overlaps(self, bin: Int, y: Int) -> Bool {
-  @compare(bin * billion + 1, @height - y) < 0
-    and @compare((bin + 1) * billion - 1, @height - y - 1) > 0
 }
 
 fn expect_true_rows(axis: Axis) {
