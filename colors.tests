@@ -10,7 +10,8 @@ test "no color of a call, a silence or a hole is used for another" {
   for color in stripes[..] + [background] { expect not sound.has(color) and not silence.has(color) }
 }
 
-test "a pass's line has a color of its own" {
+test "a pass's line is green, which nothing else is" {
+  expect pass.le_bytes() == [60, 230, 110, 255]
   expect not (sound + silence + [missing(0, 0), missing(0, 4), background, ink]).has(pass)
 }
 

@@ -57,6 +57,14 @@ pub fn played(score: Str) -> Picture {
   picture
 }
 
+// Two calls. The first lasts from the earliest time until a microsecond before the latest.
+pub fn whole_of_time() -> Picture {
+  var picture = Picture.new(tiny, earliest)
+  picture.push(earliest, latest - 1us, [200, 0, 0])
+  picture.push(latest - 1us, latest, [200, 0, 0])
+  picture
+}
+
 // A part of a score, for tests that draw one.
 pub type Note = call | pause | silence | long_silence | hole | long_hole
 

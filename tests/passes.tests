@@ -115,40 +115,3 @@ test "jumps and positions agree with a plain search, at every time" (
       == positions.first_where(at => picture.strip(at).start <= time < picture.strip(at).end)
   }
 }
-
-test "a click gives the pass whose time it's in" (
-  seed: u32,
-  pause: UpTo30,
-  limit: UpTo30,
-  history: u8,
-) {
-  (_, picture) = random_night(seed, pause, with_and_without(limit), Int(history) + 1)
-  view = picture.latest(260)
-  for x in 0..view.width {
-    spot = view.locate(x, 0) else continue
-    expect spot.pass
-      == picture.passes().first_where(pass => pass.start < spot.end and spot.start < pass.end)
-  }
-}
-
-test "a window has the passes that a click in it can find, wherever it is" (
-  seed: u32,
-  pause: UpTo30,
-  limit: UpTo30,
-  history: UpTo30,
-  back: UpTo30,
-  width: UpTo30,
-) {
-  (_, picture) = random_night(seed, pause, with_and_without(limit), history)
-  for left in [picture.end() - back, picture.end(), Int.min_value(), Int.max_value()] {
-    view = picture.view(left, width)
-    var clicked = List<Pass>()
-    for x in 0..width {
-      if view.locate(x, 0) is some(spot) and spot.pass is some(pass) {
-        _ = clicked.push_unique(pass)
-      }
-    }
-
-    expect view.passes() == clicked
-  }
-}

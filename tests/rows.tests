@@ -1,7 +1,7 @@
 // Which rows a call shows in, when a row's edge is at or near a bin's.
 import batview { Band, Picture, Settings }
 
-import ../helpers/basics { UpTo30, ms }
+import ../helpers/basics { UpTo30, ms, played }
 import ../plain/rows { Axis }
 
 // Returns a picture of one column, with level 200 in one bin and 0 in the rest.
@@ -103,4 +103,9 @@ test "that's also so in bands whose rows meet at the edges of bins" (a: Few, ste
     bin_count: high - low,
     height: power * rows,
   })
+}
+
+test "a frequency leads to the row that shows it" {
+  picture = played("#")
+  expect picture.row_of(3000.0) == 0 and picture.row_of(1500.0) == 1
 }

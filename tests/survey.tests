@@ -1,58 +1,9 @@
 // Worked examples of a survey's passes. Times are in milliseconds, and a column lasts 100.
-import batview { Activity, BackwardPeriod, Band, Pass, Picture, Settings, View }
+import batview { Activity, BackwardPeriod, Band, Pass, Picture, Settings }
 
 import ../helpers/basics { earliest, latest, ms }
-
-const usual = Settings {
-  band: Band { low_hz: 20e3, high_hz: 60e3, bin_count: 4 },
-  threshold: 100,
-  height: 4,
-  history: 100,
-  fold_after: 4,
-  margin: 1,
-  gap_width: 2,
-}
-
-// A column that isn't all 0.
-data Call { at: Int, levels: [u8; 4] = [0, 0, 150, 0] }
-
-fn loud(times: [Int]) -> List<Call> { times.map(at => Call { at }) }
-
-fn record(edit picture: Picture, from: Int, to: Int, calls: [Call] = []) {
-  var levels = List<u8>()
-  for at in from..to by 100 {
-    levels.extend(calls.first_where(call => call.at == at)?.levels else [0, 0, 0, 0])
-  }
-
-  picture.push(ms(from), ms(to), levels)
-}
-
-fn recording(to: Int, calls: [Call], settings: Settings = usual) -> Picture {
-  var picture = Picture.new(settings, ms(0))
-  record(edit picture, 0, to, calls)
-  picture
-}
-
-// One pass, whose strongest level is in two bins.
-fn one_pass() -> Picture {
-  recording(5000, [
-    Call { at: 2000, levels: [0, 99, 120, 200] },
-    Call { at: 2100, levels: [0, 0, 200, 0] },
-    Call { at: 2800, levels: [0, 100, 0, 0] },
-  ])
-}
-
-// Three passes and two holes.
-fn broken_night(history: Int = 100, is_singly: Bool = false) -> Picture {
-  var picture = Picture.new(Settings { ..usual, history }, ms(0))
-  for (from, to) in [(0, 2100), (2400, 6000), (8000, 11_000)] {
-    step = if is_singly { 100 } else { to - from }
-    for at in from..to by step {
-      record(edit picture, at, at + step, loud([2000, 2400, 4900, 8900]))
-    }
-  }
-
-  picture
+import ../helpers/worked_nights {
+  Call, broken_night, feeding, limited, loud, loud_until, one_pass, record, recording, usual,
 }
 
 // Returns each pass's start, end and number of pulses.
@@ -174,57 +125,6 @@ test "a time has a position until it scrolls away" {
   expect short.position_at(ms(10_000)) == 26 and short.position_at(ms(8900)) is none
 }
 
-test "a click gives the pass that it's in, on a folded silence too" {
-  picture = one_pass()
-  view = picture.view(0, 20)
-  expect view.locate(7, 0)?.kind == :silence
-  expect (try view.locate(each(4, 7, 10), 0)).pass == picture.passes()[0]
-  expect (try view.locate(each(3, 11), 0)).pass is none
-}
-
-test "ticks go first to the starts of passes, earliest first" {
-  picture = broken_night()
-  view = picture.view(0, 28)
-  expect view.ticks(8).map(tick => (tick.x, tick.time.ms(), tick.starts_pass))
-    == [(4, 2000, true), (12, 4900, true), (23, 8900, true)]
-  expect view.ticks(10).map(tick => tick.x) == [4, 23]
-}
-
-// Returns the positions that the ruler draws a pass's line under, and expects it to be three high.
-fn underlined(view: View) -> List<Int> {
-  var rgba = List.filled(4 * view.width * batview.ruler_height, u8(0))
-  view.draw_ruler(edit rgba)
-  green: [u8; 4] = [60, 230, 110, 255]
-  positions = List
-    .filled_by(rgba.size / 4, pixel => pixel)
-    .filter(pixel => rgba[4 * pixel..4 * pixel + 4] == green)
-    .map(pixel => view.left + pixel % view.width)
-
-  top_row = positions[..positions.size / 3]
-  expect positions == top_row.repeat(3)
-  top_row
-}
-
-test "the ruler draws a line under a pass, even when its start is out of view" {
-  picture = one_pass()
-  expect underlined(picture.view(0, 100)) == [4, 5, 6, 7, 8, 9, 10]
-  expect underlined(picture.view(6, 100)) == [6, 7, 8, 9, 10]
-  expect underlined(picture.view(6, 2)) == [6, 7]
-}
-
-const limited = Settings { ..usual, pass_limit: 2s }
-
-// Every column before a time is loud.
-fn loud_until(end: Int) -> List<Call> { List.filled_by(end / 100, i => Call { at: 100 * i }) }
-
-// A bat feeds for the first five seconds of seven.
-fn feeding(settings: Settings = limited, is_singly: Bool = false) -> Picture {
-  var picture = Picture.new(settings, ms(0))
-  step = if is_singly { 100 } else { 7000 }
-  for at in 0..7000 by step { record(edit picture, at, at + step, loud_until(5000)) }
-  picture
-}
-
 test "the limit cuts steady calling into passes, whatever the history and the batches" {
   picture = feeding(Settings { ..limited, history: each(100, 2) }, each(false, true))
   expect outline(picture) == [(0, 2000, 1), (2000, 4000, 1), (4000, 5000, 1)]
@@ -306,17 +206,10 @@ test "the longest limit doesn't close a pass at the latest possible time" {
   expect states(picture) == [(true, false)]
 }
 
-test "activity, jumps, clicks and the ruler tell passes apart when they touch" {
+test "activity and jumps tell passes apart when they touch" {
   picture = feeding()
   expect picture.activity(ms(0), ms(2000)).pass_count == 1
   expect picture.activity(ms(2000), ms(7000)).pass_count == 2
   expect picture.pass_after(ms(0))?.start == ms(2000)
   expect picture.pass_before(ms(4000))?.start == ms(2000)
-
-  view = picture.view(0, 54)
-  expect (try view.locate(19, 0)).pass == picture.passes()[0]
-  expect (try view.locate(20, 0)).pass == picture.passes()[1]
-  expect view.ticks(20).map(tick => (tick.x, tick.starts_pass))
-    == [(0, true), (20, true), (40, true)]
-  expect underlined(view) == List.filled_by(50, position => position)
 }
