@@ -98,6 +98,16 @@ test "a band that starts at 0 Hz is refused" {
   ) fails :bad_band
 }
 
+test "a pause has to be above zero" {
+  expect Picture.new(Settings { ..tiny, pause: each(0s, -1us) }, ms(0)) fails :bad_pause
+  expect Picture.new(Settings { ..tiny, pause: 1us }, ms(0)) succeeds
+}
+
+test "a limit has to be above zero" {
+  expect Picture.new(Settings { ..tiny, pass_limit: each(0s, -1us) }, ms(0)) fails :bad_pass_limit
+  expect Picture.new(Settings { ..tiny, pass_limit: 1us }, ms(0)) succeeds
+}
+
 test "a threshold of level 0 is refused" {
   expect Picture.new(Settings { ..tiny, threshold: 0 }, ms(0)) fails :bad_threshold
   expect Picture.new(Settings { ..tiny, threshold: each(1, 255) }, ms(0)) succeeds

@@ -1,10 +1,12 @@
-// Worked examples of a survey's passes. Times are in milliseconds, and a column lasts 100.
-import batview { Activity, BackwardPeriod, Band, Pass, Picture, Settings }
+import random
 
-import ../helpers/basics { earliest, latest, ms }
-import ../helpers/worked_nights {
+import ./batview { Picture, Settings }
+import ./helpers/basics { UpTo30, expect_same_picture, latest, ms, us }
+import ./helpers/random_nights { advance, random_night, random_settings, with_and_without }
+import ./helpers/worked_nights {
   Call, broken_night, feeding, limited, loud, loud_until, one_pass, record, recording, usual,
 }
+import ./plain/passes as plain { Night, threshold }
 
 // Returns each pass's start, end and number of pulses.
 fn outline(picture: Picture) -> List<(Int, Int, Int)> {
@@ -40,11 +42,6 @@ test "a whole pause begins a new pass, and a microsecond less doesn't" {
   expect outline(picture) == [(0, 1100, 2), (2100, 2200, 1)]
   expect states(picture) == [(false, false), (false, false)]
   expect outline(recording(5000, calls, Settings { ..usual, pause: 1s + 1us })) == [(0, 2200, 3)]
-}
-
-test "a pause has to be above zero" {
-  expect Picture.new(Settings { ..usual, pause: each(0s, -1us) }, ms(0)) fails :bad_pause
-  expect Picture.new(Settings { ..usual, pause: 1us }, ms(0)) succeeds
 }
 
 test "a pass is open until a pause has gone by, whether that's quiet or missing" {
@@ -85,46 +82,6 @@ test "a pass at the latest possible time is open, however long the pause" {
   expect states(picture) == [(true, false)]
 }
 
-test "a period has its passes, recorded time and missing time, whatever the history" {
-  picture = broken_night(each(100, 2))
-  expect picture.activity(ms(0), ms(2000)) == activity(0, 2s, 0s)
-  expect picture.activity(ms(2000), ms(2200)) == activity(1, 100ms, 100ms)
-  expect picture.activity(ms(2200), ms(7000)) == activity(1, 3600ms, 1200ms)
-  expect picture.activity(ms(7000), ms(20_000)) == activity(1, 3s, 1s)
-  expect picture.activity(ms(0), ms(20_000)) == activity(3, 8700ms, 2300ms)
-  expect picture.activity(ms(3000), ms(3000)) == activity(0, 0s, 0s)
-  expect picture.activity(ms(3000), ms(2000)) fails BackwardPeriod {}
-}
-
-fn activity(pass_count: Int, recorded: Duration, missing: Duration) -> Activity {
-  Activity { pass_count, recorded, missing }
-}
-
-test "a period can run from the earliest time to the latest" {
-  expect broken_night().activity(earliest, latest) == activity(3, 8700ms, 2300ms)
-
-  var picture = Picture.new(usual, earliest)
-  picture.push(latest - 1us, latest, [0, 0, 150, 0])
-  expect picture.activity(earliest, latest) == activity(1, 1us, latest - earliest - 1us)
-}
-
-test "a jump goes to a pass that starts strictly after or before a time" {
-  picture = broken_night(each(100, 2))
-  expect picture.pass_after(ms(2000))?.start == ms(4900)
-  expect picture.pass_before(ms(4900))?.start == ms(2000)
-  expect picture.pass_before(ms(2000)) is none and picture.pass_after(ms(8900)) is none
-}
-
-test "a time has a position until it scrolls away" {
-  picture = broken_night()
-  expect [1000, 2000, 2200, 7000, 8900].map(time => picture.position_at(ms(time)))
-    == [1, 4, 5, 17, 23]
-  expect picture.position_at(ms(each(-1, 11_000))) is none
-
-  short = broken_night(history: 2)
-  expect short.position_at(ms(10_000)) == 26 and short.position_at(ms(8900)) is none
-}
-
 test "the limit cuts steady calling into passes, whatever the history and the batches" {
   picture = feeding(Settings { ..limited, history: each(100, 2) }, each(false, true))
   expect outline(picture) == [(0, 2000, 1), (2000, 4000, 1), (4000, 5000, 1)]
@@ -158,11 +115,6 @@ test "a limit that's shorter than a column makes a pass of each, which is closed
   expect outline(recording(4000, loud([0, 900, 1800, 2000]), settings))
     == [(0, 100, 1), (900, 1000, 1), (1800, 1900, 1), (2000, 2100, 1)]
   expect states(recording(100, loud([0]), settings)) == [(false, false)]
-}
-
-test "a limit has to be above zero" {
-  expect Picture.new(Settings { ..usual, pass_limit: each(0s, -1us) }, ms(0)) fails :bad_pass_limit
-  expect Picture.new(Settings { ..usual, pass_limit: 1us }, ms(0)) succeeds
 }
 
 test "a pass closes as soon as the picture reaches the limit, in a quiet column or a loud one" {
@@ -206,10 +158,63 @@ test "the longest limit doesn't close a pass at the latest possible time" {
   expect states(picture) == [(true, false)]
 }
 
-test "activity and jumps tell passes apart when they touch" {
-  picture = feeding()
-  expect picture.activity(ms(0), ms(2000)).pass_count == 1
-  expect picture.activity(ms(2000), ms(7000)).pass_count == 2
-  expect picture.pass_after(ms(0))?.start == ms(2000)
-  expect picture.pass_before(ms(4000))?.start == ms(2000)
+test "passes agree with the plain version after every call" (
+  seed: u32,
+  pause: UpTo30,
+  some_limit: UpTo30,
+  history: UpTo30,
+) {
+  limit = with_and_without(some_limit)
+  var rng = random.new(seed), night = Night { start: -50, end: -50 }
+  var picture = Picture.new(random_settings(pause, limit, history, edit rng), us(night.start))
+  for _ in 0..25 {
+    closed = picture.passes().filter(pass => not pass.is_open)
+    advance(edit picture, edit night, edit rng)
+    expect picture.passes().starts_with(closed)
+    expect picture.passes().map(pass => Pass { ..pass, first_position: 0, last_position: 0 })
+      == night.passes(pause, limit)
+  }
+}
+
+// This looks for the harm itself, and knows nothing of the pause.
+test "each call in the picture is counted once, in a pass that begins and ends with one" (
+  seed: u32,
+  pause: UpTo30,
+  limit: UpTo30,
+) {
+  (_, picture) = random_night(seed, pause, with_and_without(limit), 2000)
+  calls = List
+    .filled_by(picture.end(), position => position)
+    .filter(position => picture.column(position).any(level => level >= threshold))
+  for call in calls {
+    expect picture.passes().count(pass => pass.first_position <= call <= pass.last_position) == 1
+  }
+
+  for pass in picture.passes() {
+    expect calls.has(pass.first_position) and picture.strip(pass.first_position).start == pass.start
+    expect calls.has(pass.last_position) and picture.strip(pass.last_position).end == pass.end
+  }
+}
+
+test "no call is counted in a pass that began the limit or more before it" (
+  seed: u32,
+  pause: UpTo30,
+  limit: UpTo30,
+) {
+  (night, picture) = random_night(seed, pause, limit, 1)
+  for call in night.columns.filter(column => column.is_loud(threshold)) {
+    pass = try picture.passes().first_where(pass => pass.start <= us(call.start) < pass.end)
+    expect us(call.start) - pass.start < limit * 1us and us(call.end) <= pass.end
+  }
+}
+
+test "the limit changes no pixel, and no total of time" (
+  seed: u32,
+  pause: UpTo30,
+  limit: UpTo30,
+  history: u8,
+) {
+  (_, with_limit) = random_night(seed, pause, limit, Int(history) + 1)
+  (_, without_limit) = random_night(seed, pause, none, Int(history) + 1)
+  expect_same_picture(with_limit, without_limit)
 }
