@@ -1,4 +1,4 @@
-import ./helpers/basics { earliest, latest, ms, play, played, sketch, tiny }
+import ./helpers/basics { defaults, earliest, latest, ms, play, played, sketch, tiny }
 
 test "each column is painted with its highest frequencies at the top" {
   var picture = Picture.new(tiny, ms(0))
@@ -72,6 +72,14 @@ test "input that's refused changes nothing" {
   expect picture.canvas == before.canvas and picture.bin_peaks == before.bin_peaks
   expect picture.ring.first == 0 and picture.end() == 1
   expect picture.strip(0) == before.strip(0) and picture.column(0) == before.column(0)
+}
+
+test "a batch with several faults is refused for its levels, then its length, then its start" {
+  var picture = Picture.new(defaults, ms(0))
+  picture.push(ms(0), ms(1000), [0, 0, 0, 0])
+  expect picture.push(ms(500), ms(500), [0, 0, 0, 0, 0]) fails :partial_column
+  expect picture.push(ms(500), ms(500), [0, 0, 0, 0]) fails :too_brief
+  expect picture.push(ms(500), ms(600), [0, 0, 0, 0]) fails :overlaps(end) and end == ms(1000)
 }
 
 test "a batch that's dated a day late is believed, and can't be taken back" {
@@ -157,12 +165,65 @@ test "only the silence or hole at the end is unsettled" {
   expect played("##...  ").settled_end() == 5
 }
 
+fn columns_of(picture: Picture, from: Int, to: Int) -> List<(Strip, List<u8>)> {
+  List.filled_by(to - from, i => (picture.strip(from + i), picture.column(from + i).list()))
+}
+
+test "saving the settled columns after each batch, as README.md says to, loses none" {
+  settings = Settings { ..defaults, height: 4, history: 16, fold_after: 4, margin: 1, gap_width: 2 }
+  var picture = Picture.new(settings, ms(0)), saved = List<(Strip, List<u8>)>()
+  var whole = Picture.new(Settings { ..settings, history: 1000 }, ms(0))
+  for second in 0..=18 {
+    if second is 4 | 9 | 14 { continue }
+    var levels = List.filled(10 * 4, u8(0))
+    if second % 2 == 0 { levels[3 * 4 + 1] = 200 }
+    start = Moment.from_seconds(second)
+    picture.push(start, start + 1s, levels)
+    whole.push(start, start + 1s, levels)
+
+    expect saved.size >= picture.first()
+    saved.append(columns_of(picture, saved.size, picture.settled_end()))
+  }
+
+  expect picture.end() == 60 and picture.first() == 44
+  expect saved == columns_of(whole, 0, 57)
+}
+
 test "a fold that wouldn't save room is refused" {
   expect Picture.new(Settings { ..tiny, fold_after: 3 }, ms(0)) fails :folds_too_soon
   expect Picture.new(Settings { ..tiny, fold_after: 4 }, ms(0)) succeeds
 }
 
+fn refusal_of(settings: Settings) -> Text {
+  _ = Picture.new(settings, ms(0)) catch e { return "{e}" }
+  "accepted"
+}
+
+test "of several bad settings, the band is refused first, then the fold, pause, limit and threshold" {
+  var settings = Settings {
+    band: Band { ..defaults.band, low_hz: 0.0 },
+    threshold: 0,
+    fold_after: 19,
+    pause: 0s,
+    pass_limit: 0s,
+  }
+
+  expect refusal_of(settings) == "the band has to rise from above 0 Hz to a finite frequency"
+  settings.band = defaults.band
+  expect refusal_of(settings) == "{BadSettings.folds_too_soon}"
+  settings.fold_after = 20
+  expect refusal_of(settings) == "{BadSettings.bad_pause}"
+  settings.pause = 1s
+  expect refusal_of(settings) == "{BadSettings.bad_pass_limit}"
+  settings.pass_limit = 5s
+  expect refusal_of(settings) == "{BadSettings.bad_threshold}"
+  settings.threshold = 100
+  expect refusal_of(settings) == "accepted"
+}
+
 test "a refusal says what's wrong" {
+  expect "{BadInput.partial_column}" == "the levels aren't one or more whole columns"
+  expect "{BadInput.too_brief}" == "each column has to last at least a microsecond"
   expect "{BadInput.overlaps(ms(5))}" == "the picture already reaches 1970-01-01T00:00:00.005Z"
   expect "{BadSettings.folds_too_soon}"
     == "fold_after has to be at least gap_width plus two margins"
@@ -178,7 +239,6 @@ test "a refusal says what's wrong" {
 }
 
 test "the default settings are those in the README" {
-  defaults = Settings { band: tiny.band, threshold: 100 }
   expect defaults
     == Settings { ..defaults, height: 256, history: 8192, fold_after: 200, margin: 8, gap_width: 4 }
   expect defaults.pause == 1s and defaults.pass_limit is none

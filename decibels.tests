@@ -1,5 +1,5 @@
 import ./batview { Picture, Settings }
-import ./helpers/worked_nights { usual }
+import ./helpers/basics { defaults }
 
 const hundred_db = DecibelRange { floor_db: -100.0, ceiling_db: 0.0 }
 const survey_range = DecibelRange { floor_db: -90.0, ceiling_db: -20.0 }
@@ -17,6 +17,15 @@ test "a NaN is refused, and isn't taken for silence" {
   var levels = [u8(9); 3]
   expect hundred_db.convert([-1.0, 0.0 / 0.0, -1.0], edit levels) fails NotANumber { index: 1 }
   expect levels == [9, 9, 9]
+}
+
+test "of several NaNs, the refusal names the first" {
+  var levels = [u8(9); 4]
+  expect survey_range.convert([-30.0, -40.0, F32.nan(), F32.nan()], edit levels) fails NotANumber {
+    index: 2,
+  }
+
+  expect "{NotANumber { index: 2 }}" == "energy 2 isn't a number"
 }
 
 test "more energy never has a lower level" (any_range: DecibelRange, a: F32, b: F32) {
@@ -52,12 +61,12 @@ test "any range's ceiling is a threshold, and its floor isn't" (any_range: Decib
 // Sets up a picture as README.md says to, or returns none if the threshold is refused.
 fn picture_for(range: DecibelRange, threshold_db: F32) -> Picture? {
   threshold = range.threshold(threshold_db) catch _ { return none }
-  Picture.new(Settings { band: usual.band, threshold, pass_limit: 5s }, Moment.epoch())
+  Picture.new(Settings { ..defaults, threshold, pass_limit: 5s }, Moment.epoch())
 }
 
 // Adds a second of columns that have the same energy in every bin.
 fn add_second(edit picture: Picture, range: DecibelRange, energy: F32, column_count: Int) {
-  var levels = List.filled(column_count * usual.band.bin_count, u8(0))
+  var levels = List.filled(column_count * defaults.band.bin_count, u8(0))
   range.convert(List.filled(levels.size, energy), edit levels)
   picture.push(picture.ledger.end, picture.ledger.end + 1s, levels)
 }
@@ -90,6 +99,12 @@ test "a threshold at the ceiling counts the sound above it, and not the sound be
 fn is_call(take picture: Picture, range: DecibelRange, energy: F32) -> Bool {
   add_second(edit picture, range, energy, 1)
   not picture.passes().is_empty()
+}
+
+test "energy just below a threshold is a call if it gets the same level" {
+  picture = try picture_for(survey_range, -60.0)
+  expect survey_range.level(-60.07) == 109 and is_call(picture, survey_range, -60.07)
+  expect survey_range.level(-60.1) == 108 and not is_call(picture, survey_range, -60.1)
 }
 
 // This looks for the harm itself, and knows nothing of levels, or of which thresholds are refused.

@@ -1,5 +1,5 @@
 import ./batview { Settings }
-import ./helpers/basics { Note, UpTo50, ms, play, played, score_of, tiny, whole_of_time }
+import ./helpers/basics { Note, UpTo50, defaults, ms, play, played, score_of, tiny, whole_of_time }
 import ./helpers/worked_nights { feeding, one_pass }
 
 fn ruler_bytes(view: View, utc_offset: Duration = 0s) -> List<u8> {
@@ -56,6 +56,18 @@ test "the ruler writes a 9 as a 9" {
     "#    #   #   #   #   #   # #   #   #   #   # #   #       #   # #   # #   #",
     "#   ###   ###         ###   ###         ###   ###    #    ###   ###   ###",
   ]
+}
+
+fn ruler_of_call(start: Moment, utc_offset: Duration) -> List<u8> {
+  var picture = Picture.new(defaults, start)
+  picture.push(start, start + 1ms, [0, 200, 0, 0])
+  ruler_bytes(picture.view(0, 80), utc_offset)
+}
+
+test "a zone that's behind UTC can put a label in the day before" {
+  early = ruler_of_call(ms(0) + 2h + 250ms, -(3h + 30m))
+  late = ruler_of_call(ms(0) + 22h + 30m + 250ms, 0s)
+  expect early == late and ruler_of_call(ms(0) + 2h + 250ms, 0s) != late
 }
 
 test "a label ends before the next tick, however often time resumes" {

@@ -20,6 +20,12 @@ pub const tiny = Settings {
   gap_width: 2,
 }
 
+// Four bins of 10 kHz, with the default for every setting that has one.
+pub const defaults = Settings {
+  band: Band { low_hz: 20e3, high_hz: 60e3, bin_count: 4 },
+  threshold: 100,
+}
+
 pub fn ms(count: Int) -> Moment { Moment.from_ms(count) }
 
 pub fn us(count: Int) -> Moment { Moment.epoch() + count * 1us }

@@ -1,12 +1,11 @@
 // Short nights whose passes were worked out by hand. Times are in milliseconds, and a column
 // lasts 100.
-import batview { Band, Picture, Settings }
+import batview { Picture, Settings }
 
-import ./basics { ms }
+import ./basics { defaults, ms }
 
 pub const usual = Settings {
-  band: Band { low_hz: 20e3, high_hz: 60e3, bin_count: 4 },
-  threshold: 100,
+  ..defaults,
   height: 4,
   history: 100,
   fold_after: 4,

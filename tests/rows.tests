@@ -109,3 +109,8 @@ test "a frequency leads to the row that shows it" {
   picture = played("#")
   expect picture.row_of(3000.0) == 0 and picture.row_of(1500.0) == 1
 }
+
+test "the frequency at which two rows meet is in the upper one" {
+  picture = call_in(0, Band { low_hz: 9000.0, high_hz: 25_000.0, bin_count: 16 }, 2)
+  expect picture.row_of(15_000.0) == 0 and picture.row_of(14_999.999) == 1
+}
