@@ -87,7 +87,7 @@ pub fn Picture.mark_missing(edit self, until: Moment) fails BadInput {
     timeline.add_hole(old @ring.drawn, old @ledger, @ledger, gap, position, @settings.gap_width)
     @holes.add_missing(old @holes, old @recorded, old @ledger.end, until)
     spec later = recording.hole(old @ledger.end, until)
-    passes.add_quiet(
+    passes.stay_true_without_calls(
       @pass_list.all,
       old @pass_list.all,
       old @recorded,
@@ -125,7 +125,7 @@ fn Picture.display_column(edit self, batch: Batch, index: Int, is_call: Bool = f
     @pass_list.add_loud(passes.of_column(strip, @ring.end - 1, levels, @settings.band, threshold))
   } else {
     @silence.size += 1
-    @pass_list.add_quiet(end)
+    @pass_list.advance_to(end)
   }
 
   @recorded = proof_only(@recorded + [batch.entries()[index]])
@@ -140,9 +140,24 @@ fn Picture.display_column(edit self, batch: Batch, index: Int, is_call: Bool = f
     spec before = old @pass_list.all
     spec limit = @settings.pass_limit
     if is_call {
-      passes.add_loud(@pass_list.all, before, old @recorded, entry, old @ring.end, threshold, limit)
+      passes.stay_true_with_call(
+        @pass_list.all,
+        before,
+        old @recorded,
+        entry,
+        old @ring.end,
+        threshold,
+        limit,
+      )
     } else {
-      passes.add_quiet(@pass_list.all, before, old @recorded, [entry], threshold, limit)
+      passes.stay_true_without_calls(
+        @pass_list.all,
+        before,
+        old @recorded,
+        [entry],
+        threshold,
+        limit,
+      )
     }
   }
 }
@@ -225,7 +240,7 @@ fn Picture.fold(edit self, batch: Batch, from: Int, to: Int, kept: Int = 0) {
   @paint_peaks(batch, from, to)
   if from < to {
     @ledger.advance(:silence, end)
-    @pass_list.add_quiet(end)
+    @pass_list.advance_to(end)
   }
 
   proof batch.is_in_order(from, to)
@@ -259,7 +274,7 @@ fn Picture.fold(edit self, batch: Batch, from: Int, to: Int, kept: Int = 0) {
     recording.add_fold((old self).scene(), gap, gap_from, gap_to, width, later, base)
     timeline.add_fold(old @ring.drawn, old @ledger, @ledger, gap, gap_from, gap_to, width)
     @holes.add_recorded(old @recorded, later)
-    passes.add_quiet(
+    passes.stay_true_without_calls(
       @pass_list.all,
       old @pass_list.all,
       old @recorded,

@@ -210,7 +210,7 @@ fn random_levels(edit rng: random.Rng, threshold: u8) -> List<u8> {
   levels
 }
 
-test "a picture agrees with the plain version after every call" (
+test "a picture agrees with the plain version after each batch or hole" (
   margin: Few,
   gap: Few,
   slack: Few,

@@ -74,7 +74,7 @@ pub type PassList {
   // How far the recording has got. This is only kept in proofs.
   pub readonly end: ProofOnly<Moment>,
 }
-  claim @pause > 0s and is_under(0s, @limit)
+  claim @pause > 0s and is_under_limit(0s, @limit)
   claim every pass in @all {
     pass.start < pass.end <= @end and pass.first_position <= pass.last_position
   }
@@ -82,18 +82,19 @@ pub type PassList {
   // A pass is open until a pause has gone by or the limit is reached, and the next starts no
   // sooner.
   claim every pass in @all {
-    pass.is_open == (@end - pass.end < @pause and is_under(@end - pass.start, @limit))
+    pass.is_open == (@end - pass.end < @pause and is_under_limit(@end - pass.start, @limit))
   }
   claim every j, later in @all {
     every i in 0..j {
-      (later.start - @all[i].end >= @pause or not is_under(later.start - @all[i].start, @limit))
+      (later.start - @all[i].end >= @pause
+          or not is_under_limit(later.start - @all[i].start, @limit))
         and @all[i].end <= later.start
         and @all[i].last_position < later.first_position
     }
   }
 
 // Whether a length of time is less than the limit, if there is one.
-pub spec fn is_under(length: Duration, limit: Duration?) -> Bool {
+pub spec fn is_under_limit(length: Duration, limit: Duration?) -> Bool {
   match limit {
     some(longest) => length < longest
     none => true
@@ -108,7 +109,7 @@ pub spec fn PassList.keeps_closed_of(self, before: PassList) -> Bool {
 
 pub fn PassList.new(pause: Duration, limit: Duration?, start: Moment) -> PassList {
   require pause > 0s
-  proved require is_under(0s, limit)
+  proved require is_under_limit(0s, limit)
 
   PassList { pause, limit, end: proof_only(start) }
 }
@@ -119,7 +120,7 @@ pub fn PassList.add_loud(edit self, column: Pass) {
   proved require every pass in @all { pass.last_position < column.first_position }
   claim @end == column.end and @keeps_closed_of(old self)
   claim takes_in(@all, old @all, column.start, column.end, column.last_position)
-  claim is_under(column.start - @all[@all.size - 1].start, @limit)
+  claim is_under_limit(column.start - @all[@all.size - 1].start, @limit)
 
   if @is_latest_open() {
     @all[@all.size - 1].join(column)
@@ -132,7 +133,8 @@ pub fn PassList.add_loud(edit self, column: Pass) {
   @end = proof_only(column.end)
 }
 
-pub fn PassList.add_quiet(edit self, until: Moment) {
+// Lets time go by with no loud column in it, which may close the latest pass.
+pub fn PassList.advance_to(edit self, until: Moment) {
   proved require until >= @end
   claim @end == until and @keeps_closed_of(old self) and has_same_bounds(@all, old @all)
 
@@ -147,7 +149,7 @@ pub fn PassList.add_hole(edit self, until: Moment) {
   // A pass that the limit has closed may be less than a pause ago, but it must never change.
   if @is_latest_open() { @all[@all.size - 1].is_interrupted = true }
   @last_hole_end = until
-  @add_quiet(until)
+  @advance_to(until)
 }
 
 fn PassList.is_latest_open(self) -> Bool { @all.last() is some(latest) and latest.is_open }
@@ -160,13 +162,13 @@ pub fn PassList.count_before(self, time: Moment) -> Int {
   @all.partition_point(pass => pass.start < time)
 }
 
-// Whether each pass's positions are before `limit`, and are columns at full width that have its
-// start and its end.
-pub spec fn are_placed(passes: [Pass], drawn: [Drawn], limit: Int) -> Bool {
+// Whether each pass's positions are before end_position, and are columns at full width that have
+// its start and its end.
+pub spec fn are_placed(passes: [Pass], drawn: [Drawn], end_position: Int) -> Bool {
   opaque
 
   every pass in passes {
-    0 <= pass.first_position <= pass.last_position < min(limit, drawn.size)
+    0 <= pass.first_position <= pass.last_position < min(end_position, drawn.size)
       and drawn[pass.first_position].strip.kind is :sound
       and drawn[pass.first_position].strip.start == pass.start
       and drawn[pass.last_position].strip.kind is :sound
@@ -184,7 +186,7 @@ pub spec fn are_of(passes: [Pass], entries: [Entry], threshold: u8, limit: Durat
       any pass in passes {
         pass.start <= entry.start
           and entry.end <= pass.end
-          and is_under(entry.start - pass.start, limit)
+          and is_under_limit(entry.start - pass.start, limit)
       }
     }
   })

@@ -143,7 +143,7 @@ test "a hole that reaches the limit interrupts the pass, and closes it" {
   expect states(picture) == [(false, true)]
 }
 
-// See the open question in NOTES.md.
+// A closed pass never changes, so the hole shows only in the next pass and in `activity`.
 test "a hole doesn't change a pass that the limit has closed, even less than a pause after it" {
   var picture = recording(2000, loud_until(each(1900, 2000)), limited)
   reported = picture.passes()[0]
@@ -158,7 +158,7 @@ test "the longest limit doesn't close a pass at the latest possible time" {
   expect states(picture) == [(true, false)]
 }
 
-test "passes agree with the plain version after every call" (
+test "passes agree with the plain version after each batch or hole" (
   seed: u32,
   pause: UpTo30,
   some_limit: UpTo30,

@@ -36,7 +36,7 @@ internal proof fn no_level_fades(picture: Picture, entry: Entry, bin: Int) {
   }
 
   spec position = picture.position_of(entry)
-  prove recording.is_under(entry.levels, picture.ring.drawn[position].pixels, picture.rows())
+  prove recording.is_covered_by(entry.levels, picture.ring.drawn[position].pixels, picture.rows())
 }
 
 // A pixel column is marked as missing if nothing was recorded at some time in it, and only if

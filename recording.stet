@@ -129,18 +129,18 @@ pub spec fn shows(column: Drawn, entry: Entry, rows: [Row], threshold: u8) -> Bo
       and is_painted(column.pixels, entry.levels, rows)
     :silence => is_inside
       and is_below(entry.levels, threshold)
-      and is_under(entry.levels, column.pixels, rows)
+      and is_covered_by(entry.levels, column.pixels, rows)
     :missing => is_inside and entry.is_hole()
   }
 }
 
 // Whether each pixel is exactly the strongest level in its row.
 pub spec fn is_painted(pixels: [u8], levels: [u8], rows: [Row]) -> Bool {
-  is_under(levels, pixels, rows) and every y, row in rows { row_has(levels, row, pixels[y]) }
+  is_covered_by(levels, pixels, rows) and every y, row in rows { row_has(levels, row, pixels[y]) }
 }
 
 // Whether there are levels, each is in some row, and none is stronger than its row's pixel.
-pub spec fn is_under(levels: [u8], pixels: [u8], rows: [Row]) -> Bool {
+pub spec fn is_covered_by(levels: [u8], pixels: [u8], rows: [Row]) -> Bool {
   levels.size > 0
     and pixels.size == rows.size
     and covers_every_bin(rows, 0, levels.size)

@@ -25,7 +25,7 @@ spec fn takes_in(after: [Pass], before: [Pass], start: Moment, end: Moment, posi
     and (is_new or before[last].start <= before[last].end <= start <= end)
 }
 
-pub proof fn add_loud(
+pub proof fn stay_true_with_call(
   after: [Pass],
   before: [Pass],
   entries: [Entry],
@@ -36,11 +36,11 @@ pub proof fn add_loud(
 ) {
   require are_of(before, entries, threshold, limit), entry.is_loud(threshold)
   require takes_in(after, before, entry.start, entry.end, position)
-  require is_under(entry.start - after[after.size - 1].start, limit)
+  require is_under_limit(entry.start - after[after.size - 1].start, limit)
   claim are_of(after, entries + [entry], threshold, limit)
 }
 
-pub proof fn add_quiet(
+pub proof fn stay_true_without_calls(
   after: [Pass],
   before: [Pass],
   entries: [Entry],

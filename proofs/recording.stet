@@ -114,7 +114,7 @@ pub spec fn is_summary(pixels: [u8], entries: [Entry], rows: [Row], threshold: u
 
   pixels.size == rows.size
     and (every entry in entries {
-      is_below(entry.levels, threshold) and is_under(entry.levels, pixels, rows)
+      is_below(entry.levels, threshold) and is_covered_by(entry.levels, pixels, rows)
     })
     and every y, row in rows {
       if entries.size == 0 {

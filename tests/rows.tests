@@ -94,7 +94,11 @@ test "a call shows in every row that it overlaps, and in no other" (
 }
 
 // Edges seldom meet by chance. From a^2 to b^2, or a^3 to b^3, the rows meet at whole kilohertz.
-test "that's also so in bands whose rows meet at the edges of bins" (a: Few, step: Few, rows: Few) {
+test "a call shows in just the rows that it overlaps, where rows meet at the edges of bins" (
+  a: Few,
+  step: Few,
+  rows: Few,
+) {
   power = each(2, 3)
   (low, high) = (a.pow(power), (a + step).pow(power))
   expect_true_rows(Axis {
