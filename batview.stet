@@ -11,7 +11,7 @@ import ./holes { Holes }
 import ./ledger
 import ./passes { PassList }
 import ./peaks
-import ./recording { Entry, Scene, is_below, missing_before, recorded_before }
+import ./recording { Entry, Scene, is_below, missing_micros, recorded_micros }
 import ./ring { Drawn, Ring }
 import ./scale { Scale }
 import ./timeline
@@ -153,7 +153,9 @@ pub type Picture {
   // The holes are those of the recording, and add up to the ledger's missing time.
   claim @holes.are_of(@recorded) and @holes.end_by(@ledger.end)
   claim every time: Moment {
-    if time >= @ledger.end { @holes.total_before(time) == @ledger.missing.micros() }
+    if time >= @ledger.end {
+      missing_micros(@holes.entries(), time) == @ledger.missing.micros()
+    }
   }
 
   // The settings and the rows never change, and nor does a column that has settled.

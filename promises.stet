@@ -165,9 +165,9 @@ proof fn periods_join(picture: Picture, cuts: [Moment], periods: [Activity]) {
   claim periods.sum(period => period.pass_count)
     == picture.passes().count(pass => first <= pass.start < last)
   claim periods.sum(period => period.recorded.micros())
-    == recorded_before(picture.recorded, last) - recorded_before(picture.recorded, first)
+    == recorded_micros(picture.recorded, last) - recorded_micros(picture.recorded, first)
   claim periods.sum(period => period.missing.micros())
-    == missing_before(picture.recorded, last) - missing_before(picture.recorded, first)
+    == missing_micros(picture.recorded, last) - missing_micros(picture.recorded, first)
 
   if periods.size > 0 {
     periods_join(picture, cuts[..periods.size], periods[..periods.size - 1])

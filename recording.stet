@@ -53,7 +53,7 @@ pub spec fn length_before(start: Moment, end: Moment, time: Moment) -> Int {
 }
 
 // Returns the microseconds of holes before a time.
-pub spec fn missing_before(entries: [Entry], time: Moment) -> Int {
+pub spec fn missing_micros(entries: [Entry], time: Moment) -> Int {
   entries.sum(entry => if entry.is_hole() {
     length_before(entry.start, entry.end, time)
   } else {
@@ -62,7 +62,7 @@ pub spec fn missing_before(entries: [Entry], time: Moment) -> Int {
 }
 
 // Returns the microseconds of columns before a time.
-pub spec fn recorded_before(entries: [Entry], time: Moment) -> Int {
+pub spec fn recorded_micros(entries: [Entry], time: Moment) -> Int {
   entries.sum(entry => if entry.is_hole() {
     0
   } else {

@@ -24,9 +24,9 @@ pub fn Picture.activity(self, start: Moment, end: Moment) -> Activity fails Back
   claim if succeeds {
     result.pass_count == @passes().count(pass => start <= pass.start < end)
       and result.recorded.micros()
-        == recorded_before(@recorded, end) - recorded_before(@recorded, start)
+        == recorded_micros(@recorded, end) - recorded_micros(@recorded, start)
       and result.missing.micros()
-        == missing_before(@recorded, end) - missing_before(@recorded, start)
+        == missing_micros(@recorded, end) - missing_micros(@recorded, start)
   }
 
   if end < start { fail BackwardPeriod {} }

@@ -2,13 +2,7 @@
 
 part of holes
 
-spec fn Hole.missing_by_end(self) -> Int { @missing_before.micros() + (@end - @start).micros() }
-
-pub spec fn Holes.total_before(self, time: Moment) -> Int { sum_before(@all, time) }
-
-spec fn sum_before(holes: [Hole], time: Moment) -> Int {
-  holes.sum(hole => length_before(hole.start, hole.end, time))
-}
+spec fn Hole.running_total(self) -> Int { @earlier_total.micros() + (@end - @start).micros() }
 
 // Of the first `size` holes, only the `count` that start before a time add to its total, and only
 // the last of those can be cut short.
@@ -16,11 +10,11 @@ proof fn Holes.adds_up(self, time: Moment, count: Int, size: Int) {
   require 0 <= count <= size <= @all.size
   require every i in 0..size { (@all[i].start < time) == (i < count) }
   decreases size
-  claim sum_before(@all[..size], time)
+  claim missing_micros(@entries()[..size], time)
     == if count == 0 {
       0
     } else {
-      @all[count - 1].missing_before.micros()
+      @all[count - 1].earlier_total.micros()
         + length_before(@all[count - 1].start, @all[count - 1].end, time)
     }
 
@@ -35,7 +29,8 @@ pub proof fn Holes.add_recorded(self, entries: [Entry], later: [Entry]) {
 pub proof fn Holes.add_missing(self, before: Holes, entries: [Entry], start: Moment, end: Moment) {
   require before.are_of(entries), start < end
   require every time: Moment {
-    @total_before(time) == before.total_before(time) + length_before(start, end, time)
+    missing_micros(@entries(), time)
+      == missing_micros(before.entries(), time) + length_before(start, end, time)
   }
 
   claim @are_of(entries + recording.hole(start, end))

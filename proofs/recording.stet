@@ -197,9 +197,9 @@ pub proof fn shares_out(entries: [Entry], start: Moment, end: Moment, time: Mome
   require is_unbroken(entries, start, end), every entry in entries { entry.start < entry.end }
   decreases entries.size
   claim start <= end
-  claim recorded_before(entries, time) + missing_before(entries, time)
+  claim recorded_micros(entries, time) + missing_micros(entries, time)
     == length_before(start, end, time)
-  claim recorded_before(entries, time) >= 0 and missing_before(entries, time) >= 0
+  claim recorded_micros(entries, time) >= 0 and missing_micros(entries, time) >= 0
 
   if entries.size > 0 {
     shares_out(entries[..entries.size - 1], start, entries[entries.size - 1].start, time)
