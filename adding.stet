@@ -45,11 +45,11 @@ pub fn Picture.push(edit self, start: Moment, end: Moment, levels: [u8]) fails B
 
     quiet_count =
       peaks.quiet_prefix(batch.columns(index, batch.size), @settings.threshold) / bin_count
-    if quiet_count > 0 { @add_quiet(batch, index, index + quiet_count) }
+    if quiet_count > 0 { @add_silence(batch, index, index + quiet_count) }
     index += quiet_count
     if index == batch.size { break }
 
-    @display_column(batch, index, is_call: true)
+    @add_call(batch, index)
     index += 1
   }
 }
@@ -81,85 +81,177 @@ pub fn Picture.mark_missing(edit self, until: Moment) fails BadInput {
   @silence = Silence { position: @ring.end }
 
   @recorded = proof_only(@recorded + recording.hole(old @ledger.end, until))
-  proof {
-    spec gap = Drawn { strip, pixels: @canvas }
-    recording.add_hole((old self).scene(), gap, position, @settings.gap_width)
-    timeline.add_hole(old @ring.drawn, old @ledger, @ledger, gap, position, @settings.gap_width)
-    @holes.add_missing(old @holes, old @recorded, old @ledger.end, until)
-    spec later = recording.hole(old @ledger.end, until)
-    passes.stay_true_without_calls(
-      @pass_list.all,
-      old @pass_list.all,
-      old @recorded,
-      later,
-      @settings.threshold,
-      @settings.pass_limit,
-    )
-  }
+  spec gap = Drawn { strip, pixels: @canvas }
+  proof hole_agrees(old self, gap, position, @ledger, @pass_list.all, @holes)
 }
 
 fn Picture.ends_in_hole(self) -> Bool {
   @ring.end > 0 and @ring.strip(@ring.end - 1).kind is :missing
 }
 
-// Adds one of the batch's columns at full width. If it's a call, no silence can start until after
-// it.
-fn Picture.display_column(edit self, batch: Batch, index: Int, is_call: Bool = false) {
+// Adds the batch's loud column at index. No silence can start until after it.
+fn Picture.add_call(edit self, batch: Batch, index: Int) {
   require 0 <= index < batch.size
   proved require @is_up_to(batch, index)
-  proved require is_call != batch.is_quiet(index, index + 1, @settings.threshold)
-  proved require is_call or @has_room_for(1)
-  claim @ledger.end == batch.time_of(index + 1) and @ring.end == old @ring.end + 1
-  claim @recorded == old @recorded + [batch.entries()[index]]
-  claim @ledger.missing == old @ledger.missing and @ledger.start == old @ledger.start
+  proved require not batch.is_quiet(index, index + 1, @settings.threshold)
+  claim @has_added(old self, batch, index, index + 1) and @ring.end == old @ring.end + 1
 
-  end = batch.time_of(index + 1)
   levels = batch.columns(index, index + 1)
-  threshold = @settings.threshold
+  strip = Strip { kind: :sound, start: @ledger.end, end: batch.time_of(index + 1) }
   @scale.paint(levels, edit @canvas)
-  strip = Strip { kind: :sound, start: @ledger.end, end }
   @ring.push(strip, @canvas)
-  @ledger.advance(:sound, end)
-  if is_call {
-    @silence = Silence { position: @ring.end }
-    @pass_list.add_loud(passes.of_column(strip, @ring.end - 1, levels, @settings.band, threshold))
-  } else {
-    @silence.size += 1
-    @pass_list.advance_to(end)
-  }
+  @ledger.advance(:sound, strip.end)
+  @silence = Silence { position: @ring.end }
+  call = passes.of_column(strip, @ring.end - 1, levels, @settings.band, @settings.threshold)
+  @pass_list.add_loud(call)
 
   @recorded = proof_only(@recorded + [batch.entries()[index]])
-  proof {
-    spec column = Drawn { strip, pixels: @canvas }
-    spec entry = batch.entries()[index]
-    batch.entry_at(index)
-    recording.paints(@canvas, levels, @scale.rows)  // Each pixel is its row's strongest level.
-    recording.add_column((old self).scene(), column, entry)
-    timeline.add_column(old @ring.drawn, old @ledger, @ledger, column, @settings.gap_width)
-    @holes.add_recorded(old @recorded, [entry])
-    spec before = old @pass_list.all
-    spec limit = @settings.pass_limit
-    if is_call {
-      passes.stay_true_with_call(
-        @pass_list.all,
-        before,
-        old @recorded,
-        entry,
-        old @ring.end,
-        threshold,
-        limit,
-      )
-    } else {
-      passes.stay_true_without_calls(
-        @pass_list.all,
-        before,
-        old @recorded,
-        [entry],
-        threshold,
-        limit,
-      )
-    }
+  spec column = Drawn { strip, pixels: @canvas }
+  proof column_agrees(old self, column, batch, index, @ledger, @pass_list.all)
+}
+
+// Adds the batch's quiet columns in from..to to the silence that the picture ends in. Once that's
+// long enough to fold, it's a margin at full width, a gap and another margin.
+fn Picture.add_silence(edit self, batch: Batch, from: Int, to: Int) {
+  require 0 <= from < to <= batch.size
+  proved require @is_up_to(batch, from) and batch.is_quiet(from, to, @settings.threshold)
+  claim @has_added(old self, batch, from, to)
+
+  count = to - from
+  margin = Int(@settings.margin)
+  if @silence.size + count <= @settings.fold_after {
+    @display_quiet(batch, from, to)
+  } else if count <= margin {
+    // The new columns all go in the last margin, and the ring has the rest of it.
+    @fold_displayed(kept: margin - count)
+    @display_quiet(batch, from, to)
+  } else {
+    // The ring may have some or all of the first margin.
+    fold_from = from + max(margin - @silence.size, 0)
+    @display_quiet(batch, from, fold_from)
+    @fold_with_batch(batch, fold_from, to - margin)
+    @display_quiet(batch, to - margin, to)
   }
+}
+
+// Adds the batch's quiet columns in from..to at full width.
+fn Picture.display_quiet(edit self, batch: Batch, from: Int, to: Int) {
+  require 0 <= from <= to <= batch.size
+  proved require @is_up_to(batch, from) and batch.is_quiet(from, to, @settings.threshold)
+  proved require @has_room_for(to - from)
+  claim @has_added(old self, batch, from, to)
+  claim @silence == Silence { ..old @silence, size: old @silence.size + to - from }
+
+  for index in from..to {
+    // Each column takes one more place in the same silence.
+    invariant @ring.end == old @ring.end + index - from
+    invariant @silence == Silence { ..old @silence, size: old @silence.size + index - from }
+    invariant @has_added(old self, batch, from, index)
+
+    levels = batch.columns(index, index + 1)
+    spec before = self
+    strip = Strip { kind: :sound, start: @ledger.end, end: batch.time_of(index + 1) }
+    @scale.paint(levels, edit @canvas)
+    @ring.push(strip, @canvas)
+    @ledger.advance(:sound, strip.end)
+    @silence.size += 1
+    @pass_list.advance_to(strip.end)
+
+    @recorded = proof_only(@recorded + [batch.entries()[index]])
+    spec column = Drawn { strip, pixels: @canvas }
+    proof column_agrees(before, column, batch, index, @ledger, @pass_list.all)
+  }
+}
+
+// Makes one gap of the silence after its first margin, except for its last `kept` columns.
+fn Picture.fold_displayed(edit self, kept: Int) {
+  proved require 0 <= kept <= @settings.margin
+  proved require @silence.size - @settings.margin - kept > @settings.gap_width
+  claim @ring.end == @silence.position + @settings.margin + @settings.gap_width + kept
+  claim @recorded == old @recorded and @ledger.end == old @ledger.end
+  claim @ledger.missing == old @ledger.missing and @ledger.start == old @ledger.start
+
+  gap_from = @silence.position + @settings.margin
+  gap_to = @ring.end - kept
+  strip = Strip { kind: :silence, start: @time_at(gap_from), end: @time_at(gap_to) }
+  @canvas.fill(0)
+  spec base = @canvas
+  merge_into_gap(@ring, gap_from, gap_to, edit @canvas, edit @ledger)
+  @ring.splice(gap_from, gap_to, strip, @canvas, @settings.gap_width)
+
+  spec gap = Drawn { strip, pixels: @canvas }
+  proof fold_agrees(old self, gap, gap_to, [], base, @ledger, @pass_list.all)
+}
+
+// Makes one gap of all the silence after its first margin, and the batch's columns in from..to.
+// Those are never painted singly, which is what makes a quiet night fast.
+fn Picture.fold_with_batch(edit self, batch: Batch, from: Int, to: Int) {
+  require 0 <= from < to <= batch.size
+  proved require @is_up_to(batch, from) and batch.is_quiet(from, to, @settings.threshold)
+  proved require @silence.size >= @settings.margin
+  proved require @silence.size + (to - from) - @settings.margin > @settings.gap_width
+  claim @has_added(old self, batch, from, to)
+  claim @ring.end == @silence.position + @settings.margin + @settings.gap_width
+
+  gap_from = @silence.position + @settings.margin
+  strip = Strip { kind: :silence, start: @time_at(gap_from), end: batch.time_of(to) }
+  @paint_peaks(batch, from, to)
+  spec base = @canvas
+  merge_into_gap(@ring, gap_from, @ring.end, edit @canvas, edit @ledger)
+  @ring.splice(gap_from, @ring.end, strip, @canvas, @settings.gap_width)
+  @ledger.advance(:silence, strip.end)
+  @silence.size += to - from
+  @pass_list.advance_to(strip.end)
+
+  spec later = batch.entries()[from..to]
+  spec gap = Drawn { strip, pixels: @canvas }
+  @recorded = proof_only(@recorded + later)
+  proof fold_agrees(old self, gap, old @ring.end, later, base, @ledger, @pass_list.all)
+}
+
+// Paints the canvas with the strongest levels of the batch's columns in from..to.
+fn Picture.paint_peaks(edit self, batch: Batch, from: Int, to: Int) {
+  require 0 <= from < to <= batch.size
+  proved require @is_up_to(batch, from) and batch.is_quiet(from, to, @settings.threshold)
+  spec later = batch.entries()[from..to]
+  claim recording.is_summary(@canvas, later, @scale.rows, @settings.threshold)
+  claim recording.is_within(later, batch.time_of(from), batch.time_of(to))
+  claim recording.is_unbroken(later, batch.time_of(from), batch.time_of(to))
+  claim is_below(@canvas, @settings.threshold)
+
+  @bin_peaks.fill(0)
+  peaks.hold(edit @bin_peaks, batch.columns(from, to))
+  @scale.paint(@bin_peaks, edit @canvas)
+  proof batch.summarize(from, to, @bin_peaks, @canvas, @scale.rows, @settings.threshold)
+  proof batch.has_no_break(from, to)
+}
+
+// Raises a gap's pixels to those of the ring's columns in from..to, which it's about to replace,
+// and counts any of them that were at full width as folded.
+inline fn merge_into_gap(ring: Ring, from: Int, to: Int, edit pixels: [u8], edit totals: Ledger) {
+  require ring.first <= from <= to <= ring.end, pixels.size == ring.height
+  claim recording.is_merged(pixels, old pixels, ring.drawn, from, to)
+  claim totals.displayed.micros()
+    == (old totals).displayed.micros() - timeline.total(ring.drawn[from..to], :sound)
+  claim totals.start == old totals.start and totals.end == old totals.end
+  claim totals.missing == old totals.missing
+
+  for position in from..to {
+    invariant recording.is_merged(pixels, old pixels, ring.drawn, from, position)
+    invariant totals.displayed.micros()
+      == (old totals).displayed.micros() - timeline.total(ring.drawn[from..position], :sound)
+
+    spec before = pixels
+    peaks.hold(edit pixels, ring.column(position))
+    proof recording.merge_next(before, pixels, old pixels, ring.drawn, from, position)
+    strip = ring.strip(position)
+    if strip.kind is :sound { totals.fold(strip.end - strip.start) }
+  }
+}
+
+// Returns the time at which a pixel column begins, or for the ring's end, the picture's.
+fn Picture.time_at(self, position: Int) -> Moment {
+  if position == @ring.end { @ledger.end } else { @ring.strip(position).start }
 }
 
 // Whether the batch is for this picture, and its column at index is the next to be added.
@@ -174,139 +266,11 @@ spec fn Picture.has_room_for(self, count: Int) -> Bool {
   @ring.end + count <= @silence.position + @settings.fold_after
 }
 
-// Adds the batch's quiet columns in from..to at full width.
-fn Picture.display(edit self, batch: Batch, from: Int, to: Int) {
-  require 0 <= from <= to <= batch.size
-  proved require batch.is_quiet(from, to, @settings.threshold) and @has_room_for(to - from)
-  proved require @is_up_to(batch, from)
-  claim @silence == Silence { ..old @silence, size: old @silence.size + to - from }
-  claim @ledger.end == batch.time_of(to)
-  claim @recorded == old @recorded + batch.entries()[from..to]
-  claim @ledger.missing == old @ledger.missing and @ledger.start == old @ledger.start
-
-  for index in from..to {
-    // Each column takes one more place in the same silence.
-    invariant @ring.end == old @ring.end + index - from
-      and @silence.position == old @silence.position
-    invariant @recorded == old @recorded + batch.entries()[from..index]
-    invariant @silence.size == old @silence.size + index - from
-
-    @display_column(batch, index)
-  }
-}
-
-// Adds the batch's columns in from..to to the silence that the picture ends in. Those that go
-// straight into a gap are never painted singly, which is what makes a quiet night fast.
-fn Picture.add_quiet(edit self, batch: Batch, from: Int, to: Int) {
-  require 0 <= from < to <= batch.size
-  proved require batch.is_quiet(from, to, @settings.threshold)
-  proved require @is_up_to(batch, from)
-  claim @ledger.end == batch.time_of(to)
-  claim @recorded == old @recorded + batch.entries()[from..to]
-  claim @ledger.missing == old @ledger.missing and @ledger.start == old @ledger.start
-
-  if @silence.size + (to - from) <= @settings.fold_after {
-    @display(batch, from, to)
-    return
-  }
-
-  // Either margin may be partly in the ring already.
-  margin = Int(@settings.margin)
-  fold_from = from + max(margin - @silence.size, 0)
-  fold_to = max(to - margin, fold_from)
-  @display(batch, from, fold_from)
-  @fold(batch, fold_from, fold_to, kept: margin - (to - fold_to))
-  @display(batch, fold_to, to)
-}
-
-// Makes one gap of the silence after its first margin, except for the ring's last `kept` columns.
-// If none are kept, the gap may also take in the batch's columns in from..to.
-fn Picture.fold(edit self, batch: Batch, from: Int, to: Int, kept: Int = 0) {
-  require 0 <= from <= to <= batch.size, kept == 0 or from == to
-  proved require batch.is_quiet(from, to, @settings.threshold)
-  proved require 0 <= kept <= @settings.margin
-  proved require @silence.size + (to - from) - @settings.margin - kept > @settings.gap_width
-  proved require @is_up_to(batch, from)
-  claim @ring.end == @silence.position + @settings.margin + @settings.gap_width + kept
-  claim @ledger.end == batch.time_of(to)
-  claim @recorded == old @recorded + batch.entries()[from..to]
-  claim @ledger.missing == old @ledger.missing and @ledger.start == old @ledger.start
-
-  gap_from = @silence.position + @settings.margin
-  gap_to = @ring.end - kept
-  start = @time_at(gap_from)
-  end = if from < to { batch.time_of(to) } else { @time_at(gap_to) }
-
-  @paint_peaks(batch, from, to)
-  if from < to {
-    @ledger.advance(:silence, end)
-    @pass_list.advance_to(end)
-  }
-
-  proof batch.is_in_order(from, to)
-  proof batch.has_no_break(from, to)
-
-  spec base = @canvas
-  spec later = batch.entries()[from..to]
-  for position in gap_from..gap_to {
-    invariant is_below(@canvas, @settings.threshold)
-    invariant @ledger.displayed.micros()
-      == (old @ledger).displayed.micros() - timeline.total(@ring.drawn[gap_from..position], :sound)
-
-    // The canvas has the peaks of the batch's columns, and of the ring's so far.
-    invariant recording.is_merged(@canvas, base, @ring.drawn, gap_from, position)
-
-    spec before = @canvas
-    peaks.hold(edit @canvas, @ring.column(position))
-    proof recording.merge_next(before, @canvas, base, @ring.drawn, gap_from, position)
-    strip = @ring.strip(position)
-    if strip.kind is :sound { @ledger.fold(strip.end - strip.start) }
-  }
-
-  strip = Strip { kind: :silence, start, end }
-  @ring.splice(gap_from, gap_to, strip, @canvas, @settings.gap_width)
-  @silence.size += to - from
-
-  @recorded = proof_only(@recorded + later)
-  proof {
-    spec gap = Drawn { strip, pixels: @canvas }
-    spec width = @settings.gap_width
-    recording.add_fold((old self).scene(), gap, gap_from, gap_to, width, later, base)
-    timeline.add_fold(old @ring.drawn, old @ledger, @ledger, gap, gap_from, gap_to, width)
-    @holes.add_recorded(old @recorded, later)
-    passes.stay_true_without_calls(
-      @pass_list.all,
-      old @pass_list.all,
-      old @recorded,
-      later,
-      @settings.threshold,
-      @settings.pass_limit,
-    )
-  }
-}
-
-// Paints the canvas with the strongest levels of the batch's columns in from..to, or if there are
-// none, clears it.
-fn Picture.paint_peaks(edit self, batch: Batch, from: Int, to: Int) {
-  require 0 <= from <= to <= batch.size
-  proved require batch.is_quiet(from, to, @settings.threshold) and @is_up_to(batch, from)
-  spec later = batch.entries()[from..to]
-  claim recording.is_summary(@canvas, later, @scale.rows, @settings.threshold)
-  claim recording.is_within(later, batch.time_of(from), batch.time_of(to))
-  claim is_below(@canvas, @settings.threshold)
-
-  if from == to {
-    @canvas.fill(0)
-    return
-  }
-
-  @bin_peaks.fill(0)
-  peaks.hold(edit @bin_peaks, batch.columns(from, to))
-  @scale.paint(@bin_peaks, edit @canvas)
-  proof batch.summarize(from, to, @bin_peaks, @canvas, @scale.rows, @settings.threshold)
-}
-
-// Returns the time at which a pixel column begins, or for the ring's end, the picture's.
-fn Picture.time_at(self, position: Int) -> Moment {
-  if position == @ring.end { @ledger.end } else { @ring.strip(position).start }
+// Whether the picture has gained just the batch's columns in from..to, and no missing time.
+spec fn Picture.has_added(self, before: Picture, batch: Batch, from: Int, to: Int) -> Bool {
+  0 <= from <= to <= batch.size
+    and @recorded == before.recorded + batch.entries()[from..to]
+    and @ledger.end == batch.time_of(to)
+    and @ledger.start == before.ledger.start
+    and @ledger.missing == before.ledger.missing
 }

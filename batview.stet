@@ -3,7 +3,7 @@
 
 pub module
 
-part adding, promises, survey
+part adding, promises, proofs/adding, survey
 
 import ./batch { Batch }
 import ./decibels
@@ -12,7 +12,7 @@ import ./ledger
 import ./passes { PassList }
 import ./peaks
 import ./recording { Entry, Scene, is_below, missing_micros, recorded_micros }
-import ./ring { Drawn, Ring }
+import ./ring { Drawn, Ring, spliced }
 import ./scale { Scale }
 import ./timeline
 import ./view
@@ -162,16 +162,14 @@ pub type Picture {
   claim every method {
     identical(@settings, old @settings) and identical(@scale.rows, old @scale.rows)
   }
-  claim every method { @keeps_settled_of(old self) }
+  claim every method {
+    (old self).settled_end() <= @settled_end() and every position in 0..(old self).settled_end() {
+      @ring.drawn[position] == (old @ring.drawn)[position]
+    }
+  }
 
   // A pass that's no longer open never changes or disappears.
   claim every method { @pass_list.keeps_closed_of((old self).pass_list) }
-
-spec fn Picture.keeps_settled_of(self, before: Picture) -> Bool {
-  before.settled_end() <= @settled_end() and every position in 0..before.settled_end() {
-    @ring.drawn[position] == before.ring.drawn[position]
-  }
-}
 
 // Returns where the gap of the silence at the end is, or would be.
 spec fn Picture.gap_from(self) -> Int { @silence.position + @settings.margin }

@@ -13,7 +13,13 @@ pub spec fn has_same_bounds(after: [Pass], before: [Pass]) -> Bool {
 }
 
 // Whether a column lengthened the last pass, or else made a new one.
-spec fn takes_in(after: [Pass], before: [Pass], start: Moment, end: Moment, position: Int) -> Bool {
+pub spec fn takes_in(
+  after: [Pass],
+  before: [Pass],
+  start: Moment,
+  end: Moment,
+  position: Int,
+) -> Bool {
   last = after.size - 1
   if not (0 <= last <= before.size <= after.size) { return false }
   is_new = last == before.size
