@@ -137,8 +137,8 @@ pub type Picture {
 
   // Nothing loud is in a folded silence, or among the columns that may yet be folded.
   claim every position in @ring.first..@ring.end {
-    if @ring.strip(position).kind is :silence or position >= @silence.position {
-      is_below(@ring.column(position), @settings.threshold)
+    if @ring.drawn[position].strip.kind is :silence or position >= @silence.position {
+      is_below(@ring.drawn[position].pixels, @settings.threshold)
     }
   }
 

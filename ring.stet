@@ -70,10 +70,6 @@ pub fn Ring.push(edit self, strip: Strip, pixels: [u8]) {
   require pixels.size == @height
   claim @end == old @end + 1 and @first == max(old @first, @end - @strips.size)
   claim @drawn == old @drawn + [Drawn { strip, pixels }]
-  claim @strip(@end - 1) == strip and @column(@end - 1) == pixels
-
-  // Wrapping never disturbs a column that the ring still holds.
-  claim every position in @first..@end - 1 { @has_column_of(old self, position, position) }
 
   slot = @slot(@end)
   @strips[slot] = strip
@@ -90,15 +86,6 @@ pub fn Ring.splice(edit self, from: Int, to: Int, strip: Strip, pixels: [u8], wi
   require @first <= from <= to <= @end, to == @end or width <= to - from
   claim @end == old @end + width - (to - from) and @first == max(old @first, @end - @capacity())
   claim @drawn == spliced(old @drawn, from, to, Drawn { strip, pixels }, width)
-  claim every position in @first..@end {
-    if position < from {
-      @has_column_of(old self, position, position)
-    } else if position < from + width {
-      @strip(position) == strip and @column(position) == pixels
-    } else {
-      @has_column_of(old self, position, position - (from + width) + to)
-    }
-  }
 
   old_end = @end
   @end = from
@@ -148,7 +135,8 @@ fn Ring.move_to_end(edit self, position: Size) {
   @end += 1
 }
 
-// Like has_column_of, but the positions may be past the end.
+// Whether a position's slot holds what another ring has for other_position. Unlike `drawn`, this
+// covers positions past the end.
 spec fn Ring.has_slot_of(self, other: Ring, position: Int, other_position: Int) -> Bool {
   slot = position % @strips.size
   other_slot = other_position % other.strips.size
@@ -157,12 +145,4 @@ spec fn Ring.has_slot_of(self, other: Ring, position: Int, other_position: Int) 
     and @strips[slot] == other.strips[other_slot]
     and @pixels[slot * @height..(slot + 1) * @height]
       == other.pixels[other_slot * other.height..(other_slot + 1) * other.height]
-}
-
-// Whether the column at a position is the one that another ring has at other_position.
-pub spec fn Ring.has_column_of(self, other: Ring, position: Int, other_position: Int) -> Bool {
-  @first <= position < @end
-    and other.first <= other_position < other.end
-    and @strip(position) == other.strip(other_position)
-    and @column(position) == other.column(other_position)
 }
