@@ -98,7 +98,7 @@ fn Picture.add_call(edit self, batch: Batch, index: Int) {
 
   levels = batch.columns(index, index + 1)
   strip = Strip { kind: :sound, start: @ledger.end, end: batch.time_of(index + 1) }
-  @scale.paint(levels, edit @canvas)
+  @painter.paint(levels, edit @canvas)
   @ring.push(strip, @canvas)
   @ledger.advance(:sound, strip.end)
   @silence = Silence { position: @ring.end }
@@ -151,7 +151,7 @@ fn Picture.display_quiet(edit self, batch: Batch, from: Int, to: Int) {
     levels = batch.columns(index, index + 1)
     spec before = self
     strip = Strip { kind: :sound, start: @ledger.end, end: batch.time_of(index + 1) }
-    @scale.paint(levels, edit @canvas)
+    @painter.paint(levels, edit @canvas)
     @ring.push(strip, @canvas)
     @ledger.advance(:sound, strip.end)
     @silence.size += 1
@@ -214,15 +214,15 @@ fn Picture.paint_peaks(edit self, batch: Batch, from: Int, to: Int) {
   require 0 <= from < to <= batch.size
   proved require @is_up_to(batch, from) and batch.is_quiet(from, to, @settings.threshold)
   spec later = batch.entries()[from..to]
-  claim recording.is_summary(@canvas, later, @scale.rows, @settings.threshold)
+  claim recording.is_summary(@canvas, later, @painter.rows, @settings.threshold)
   claim recording.is_within(later, batch.time_of(from), batch.time_of(to))
   claim recording.is_unbroken(later, batch.time_of(from), batch.time_of(to))
   claim is_below(@canvas, @settings.threshold)
 
   @bin_peaks.fill(0)
   peaks.hold(edit @bin_peaks, batch.columns(from, to))
-  @scale.paint(@bin_peaks, edit @canvas)
-  proof batch.summarize(from, to, @bin_peaks, @canvas, @scale.rows, @settings.threshold)
+  @painter.paint(@bin_peaks, edit @canvas)
+  proof batch.summarize(from, to, @bin_peaks, @canvas, @painter.rows, @settings.threshold)
   proof batch.has_no_break(from, to)
 }
 
@@ -256,7 +256,7 @@ fn Picture.time_at(self, position: Int) -> Moment {
 
 // Whether the batch is for this picture, and its column at index is the next to be added.
 spec fn Picture.is_up_to(self, batch: Batch, index: Int) -> Bool {
-  batch.bin_count == @scale.bin_count
+  batch.bin_count == @painter.bin_count
     and 0 <= index <= batch.size
     and @ledger.end == batch.time_of(index)
 }

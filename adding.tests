@@ -72,8 +72,8 @@ test "input that's refused changes nothing" {
   expect picture.mark_missing(ms(4)) fails :overlaps(end) and end == ms(5)
 
   // A Picture has no ==, since its ring has a field for proofs.
-  expect (picture.settings, picture.ledger, picture.scale, picture.silence)
-    == (before.settings, before.ledger, before.scale, before.silence)
+  expect (picture.settings, picture.ledger, picture.painter, picture.silence)
+    == (before.settings, before.ledger, before.painter, before.silence)
   expect picture.passes() == before.passes() and picture.holes == before.holes
   expect picture.canvas == before.canvas and picture.bin_peaks == before.bin_peaks
   expect picture.ring.first == 0 and picture.end() == 1

@@ -1,8 +1,9 @@
 // The columns of one call of push.
 
+import ./count { Count }
 import ./peaks { is_held }
 import ./recording { Entry, is_painted, is_summary, is_unbroken, is_within, partway }
-import ./scale { Count, Row }
+import ./rows { Row }
 
 pub data Batch { start: Moment, end: Moment, levels: [u8], bin_count: Count, size: Size }
   where 1 <= size <= (end - start).micros() and levels.size == size * bin_count

@@ -5,27 +5,30 @@ pub module
 
 part adding, promises, proofs/adding, survey
 
+import ./band
 import ./batch { Batch }
+import ./count
 import ./decibels
 import ./holes { Holes }
 import ./ledger
+import ./painter { Painter }
 import ./passes { PassList }
 import ./peaks
 import ./recording { Entry, Scene, is_below, missing_micros, recorded_micros }
 import ./ring { Drawn, Ring, spliced }
-import ./scale { Scale }
+import ./rows
 import ./timeline
 import ./view
 
 pub type BadThreshold = decibels.BadThreshold
-pub type Band = scale.Band
-pub type Count = scale.Count
+pub type Band = band.Band
+pub type Count = count.Count
 pub type DecibelRange = decibels.DecibelRange
 pub type Kind = ring.Kind
 pub type Ledger = ledger.Ledger
 pub type NotANumber = decibels.NotANumber
 pub type Pass = passes.Pass
-pub type Row = scale.Row
+pub type Row = rows.Row
 pub type Spot = view.Spot
 pub type Strip = ring.Strip
 pub type Tick = view.Tick
@@ -80,7 +83,7 @@ BadInput is Shown {
 pub type Picture {
   pub readonly settings: Settings,
   pub readonly ledger: Ledger,
-  scale: Scale,
+  painter: Painter,
   ring: Ring,
   silence: Silence,
   pass_list: PassList,
@@ -93,8 +96,8 @@ pub type Picture {
 }
   claim @settings.threshold > 0
   claim @settings.fold_after >= @settings.gap_width + 2 * Int(@settings.margin)
-  claim @scale.rows.size == @settings.height and @ring.height == @settings.height
-  claim @scale.bin_count == @settings.band.bin_count and @bin_peaks.size == @scale.bin_count
+  claim @painter.rows.size == @settings.height and @ring.height == @settings.height
+  claim @painter.bin_count == @settings.band.bin_count and @bin_peaks.size == @painter.bin_count
   claim @canvas.size == @settings.height
 
   // The ring holds all of the history, and will still do so if the silence at the end is folded.
@@ -160,7 +163,7 @@ pub type Picture {
 
   // The settings and the rows never change, and nor does a column that has settled.
   claim every method {
-    identical(@settings, old @settings) and identical(@scale.rows, old @scale.rows)
+    identical(@settings, old @settings) and identical(@painter.rows, old @painter.rows)
   }
   claim every method {
     (old self).settled_end() <= @settled_end() and every position in 0..(old self).settled_end() {
@@ -184,7 +187,7 @@ spec fn Picture.scene(self) -> Scene {
     end: @ledger.end,
     drawn: @ring.drawn,
     entries: @recorded,
-    rows: @scale.rows,
+    rows: @painter.rows,
     threshold: @settings.threshold,
   }
 }
@@ -221,7 +224,7 @@ pub fn Picture.new(settings: Settings, start: Moment) -> Picture fails BadSettin
   Picture {
     settings,
     ledger: Ledger.new(start),
-    scale: Scale.new(settings.band, settings.height),
+    painter: Painter.new(settings.band, settings.height),
     ring: Ring.new(capacity, settings.height),
     silence: Silence { position: 0 },
     pass_list: PassList.new(settings.pause, settings.pass_limit, start),
@@ -296,10 +299,10 @@ pub fn Picture.position_at(self, time: Moment) -> Int? {
 }
 
 // Returns the frequencies of each row of pixels, from the top down.
-pub fn Picture.rows(self) -> [Row] { @scale.rows }
+pub fn Picture.rows(self) -> [Row] { @painter.rows }
 
 // Returns the y at which a frequency is shown, or none if it's outside the band.
-pub fn Picture.row_of(self, hz: F64) -> Int? { @scale.row_of(hz) }
+pub fn Picture.row_of(self, hz: F64) -> Int? { rows.row_of(@painter.rows, hz) }
 
 // Returns a window whose left edge is at the given position.
 pub fn Picture.view(self, left: Int, width: Count) -> View { View { picture: self, left, width } }

@@ -2,10 +2,10 @@
 
 part proofs/passes
 
+import ./band { Band }
 import ./peaks
 import ./recording { Entry }
 import ./ring { Drawn, Strip }
-import ./scale { Band }
 
 // A series of loud columns, each of which starts less than one pause after the one before it ends,
 // and less than any limit after the first starts.

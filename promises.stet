@@ -180,7 +180,7 @@ spec fn Picture.position_of(self, entry: Entry) -> Int {
 
   require @recorded.has(entry)
   claim 0 <= result < @ring.end
-  claim recording.shows(@ring.drawn[result], entry, @scale.rows, @settings.threshold)
+  claim recording.shows(@ring.drawn[result], entry, @painter.rows, @settings.threshold)
 
   prove @ledger.start <= entry.start < entry.end <= @ledger.end by { unfold @scene().is_faithful() }
   prove timeline.time_at(@ring.drawn, 0, @ledger.end) == @ledger.start

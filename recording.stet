@@ -2,9 +2,10 @@
 
 part proofs/recording
 
+import ./painter { is_peak }
 import ./peaks { is_held }
 import ./ring { Drawn, Strip, spliced }
-import ./scale { Row, covers_every_bin, is_peak }
+import ./rows { Row, covers_every_bin }
 import ./timeline { can_replace, is_gap, is_seamless, time_at }
 
 // A column of the recording, or if it has no levels, a hole.

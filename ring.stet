@@ -1,6 +1,6 @@
 // The circular buffer of pixel columns.
 
-import ./scale { Count }
+import ./count { Count }
 
 // What a pixel column shows: one column of the recording at full width, a folded stretch of quiet
 // columns, or a time for which there's no data.

@@ -6,9 +6,9 @@ import time
 
 import ./batview { Picture }
 import ./colors
+import ./count { Count }
 import ./passes { Pass }
 import ./ring { Kind, Strip }
-import ./scale { Count }
 
 // x counts from the window's left edge, and y from the top. The window may reach past either end of
 // what the picture holds, and is blank there.

@@ -8,6 +8,7 @@ pub const latest = Moment.epoch() + 1us * (1 << 59)
 // Sizes for drawn inputs.
 pub type UpTo30 = Int where 1 <= it <= 30
 pub type UpTo50 = Int where 1 <= it <= 50
+pub type UpTo80 = Int where 1 <= it <= 80
 
 // The first bin is the lower row's octave, and the other two share the upper row.
 pub const tiny = Settings {
@@ -25,6 +26,8 @@ pub const defaults = Settings {
   band: Band { low_hz: 20e3, high_hz: 60e3, bin_count: 4 },
   threshold: 100,
 }
+
+pub const four_octaves = Band { low_hz: 1000.0, high_hz: 16_000.0, bin_count: 15 }
 
 pub fn ms(count: Int) -> Moment { Moment.from_ms(count) }
 

@@ -40,7 +40,7 @@ proof fn column_agrees(
   require column.strip == Strip { kind: :sound, start, end: totals.end }
   require column.pixels.size == before.rows().size
   require every y, row in before.rows() {
-    scale.is_peak(column.pixels[y], levels, row.first_bin, row.last_bin + 1)
+    painter.is_peak(column.pixels[y], levels, row.first_bin, row.last_bin + 1)
   }
 
   require totals.start == before.ledger.start, totals.end == batch.time_of(index + 1)

@@ -173,7 +173,7 @@ pub proof fn shown_at(scene: Scene, position: Int, entry: Entry) {
   claim shows(scene.drawn[position], entry, scene.rows, scene.threshold)
 }
 
-// What Scale.paint claims is enough for a column to be painted.
+// What Painter.paint claims is enough for a column to be painted.
 pub proof fn paints(pixels: [u8], levels: [u8], rows: [Row]) {
   require levels.size > 0, pixels.size == rows.size, covers_every_bin(rows, 0, levels.size)
   require every y, row in rows { is_peak(pixels[y], levels, row.first_bin, row.last_bin + 1) }

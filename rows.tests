@@ -1,8 +1,75 @@
-// Which rows a call shows in, when a row's edge is at or near a bin's.
-import batview { Band, Picture, Settings }
+import ./batview { Picture, Settings }
+import ./helpers/basics { UpTo30, UpTo80, four_octaves, ms, played }
+import ./plain/rows as plain { Axis }
 
-import ../helpers/basics { UpTo30, ms, played }
-import ../plain/rows { Axis }
+test "four rows over four octaves are an octave each" {
+  rows = rows_of(four_octaves, 4)
+  expect rows.map(row => row.low_hz) == [8000.0, 4000.0, 2000.0, 1000.0]
+  expect rows.map(row => (row.first_bin, row.last_bin)) == [(7, 14), (3, 6), (1, 2), (0, 0)]
+}
+
+test "a frequency is found in its row" {
+  rows = rows_of(four_octaves, 4)
+  expect [1000.0, 1999.0, 2000.0, 16_000.0].map(hz => row_of(rows, hz)) == [3, 3, 2, 0]
+  expect row_of(rows, each(999.0, 16_001.0, 0.0 / 0.0)) is none
+}
+
+test "a frequency leads to the row that shows it" {
+  picture = played("#")
+  expect picture.row_of(3000.0) == 0 and picture.row_of(1500.0) == 1
+}
+
+test "the frequency at which two rows meet is in the upper one" {
+  picture = call_in(0, Band { low_hz: 9000.0, high_hz: 25_000.0, bin_count: 16 }, 2)
+  expect picture.row_of(15_000.0) == 0 and picture.row_of(14_999.999) == 1
+}
+
+test "every row spans the same ratio, and they fill the band" (first: UpTo80, height: UpTo80) {
+  band = Band.of_fft(250_000, 1024, first, 511)
+  rows = rows_of(band, height)
+  expect rows[0].high_hz == band.high_hz and rows[height - 1].low_hz == band.low_hz
+  for y, row in rows {
+    share = (row.high_hz / row.low_hz).ln() / (band.high_hz / band.low_hz).ln()
+    expect (share * F64(height) - 1.0).abs() < 1.0e-9
+    if y > 0 { expect row.high_hz == rows[y - 1].low_hz }
+  }
+}
+
+test "any valid band has rows that fall in order, and a row for each of its frequencies" (
+  a: F64,
+  b: F64,
+  bin_count: UpTo80,
+  height: UpTo80,
+  share: u8,
+) {
+  band = Band { low_hz: min(a.abs(), b.abs()), high_hz: max(a.abs(), b.abs()), bin_count }
+  if band.is_valid() { expect_rows_in_order(band, height, share) }
+}
+
+test "a band that's as narrow as a float allows still has rows in order" (
+  low: UpTo80,
+  steps: UpTo80,
+  height: UpTo80,
+) {
+  low_hz = 1000.0 / F64(low)
+  band = Band { low_hz, high_hz: F64.from_bits(low_hz.bits() + u64(steps)), bin_count: 3 }
+  expect_rows_in_order(band, height, 128)
+}
+
+test "rounding doesn't turn the top row upside down" {
+  band = Band { low_hz: 333.3333333333333, high_hz: 333.3333333333334, bin_count: 3 }
+  expect_rows_in_order(band, 4, 128)
+}
+
+fn expect_rows_in_order(band: Band, height: Count, share: u8) {
+  rows = rows_of(band, height)
+  for row in rows {
+    expect band.low_hz <= row.low_hz <= row.high_hz <= band.high_hz
+  }
+
+  hz = band.low_hz + (band.high_hz - band.low_hz) / 256.0 * F64(share)
+  expect row_of(rows, hz) is not none
+}
 
 // Returns a picture of one column, with level 200 in one bin and 0 in the rest.
 fn call_in(bin: Int, band: Band, height: Int) -> Picture {
@@ -107,14 +174,4 @@ test "a call shows in just the rows that it overlaps, where rows meet at the edg
     bin_count: high - low,
     height: power * rows,
   })
-}
-
-test "a frequency leads to the row that shows it" {
-  picture = played("#")
-  expect picture.row_of(3000.0) == 0 and picture.row_of(1500.0) == 1
-}
-
-test "the frequency at which two rows meet is in the upper one" {
-  picture = call_in(0, Band { low_hz: 9000.0, high_hz: 25_000.0, bin_count: 16 }, 2)
-  expect picture.row_of(15_000.0) == 0 and picture.row_of(14_999.999) == 1
 }
