@@ -8,6 +8,11 @@ test "four rows over four octaves are an octave each" {
   expect rows.map(row => (row.first_bin, row.last_bin)) == [(7, 14), (3, 6), (1, 2), (0, 0)]
 }
 
+test "an edge that's a whole number of octaves up is exact, inside a bin too" {
+  rows = rows_of(Band { low_hz: 1000.0, high_hz: 8000.0, bin_count: 5 }, 3)
+  expect rows.map(row => row.low_hz) == [4000.0, 2000.0, 1000.0]
+}
+
 test "a frequency is found in its row" {
   rows = rows_of(four_octaves, 4)
   expect [1000.0, 1999.0, 2000.0, 16_000.0].map(hz => row_of(rows, hz)) == [3, 3, 2, 0]
@@ -59,6 +64,20 @@ test "a band that's as narrow as a float allows still has rows in order" (
 test "rounding doesn't turn the top row upside down" {
   band = Band { low_hz: 333.3333333333333, high_hz: 333.3333333333334, bin_count: 3 }
   expect_rows_in_order(band, 4, 128)
+}
+
+// Returns each row's bins, in a band whose ends are so many F64s apart.
+fn narrow_bins(steps: u64, bin_count: Count) -> List<(Int, Int)> {
+  band = Band { low_hz: 1000.0, high_hz: F64.from_bits(F64(1000).bits() + steps), bin_count }
+  rows_of(band, 3).map(row => (row.first_bin, row.last_bin))
+}
+
+test "where rounding moves an edge, its bins are those at the frequency that's reported" {
+  // The rows should meet at bins 10 and 20, but each bin starts at one of only two frequencies.
+  expect narrow_bins(1, 30) == [(29, 29), (15, 28), (0, 14)]
+
+  // These should meet inside bins 1 and 2, but are rounded to the starts of bins 1 and 3.
+  expect narrow_bins(8, 4) == [(3, 3), (1, 2), (0, 0)]
 }
 
 fn expect_rows_in_order(band: Band, height: Count, share: u8) {
