@@ -5,6 +5,7 @@ part of view
 pub const ruler_height = 21
 
 const bar_height = 4
+const bar_level = u8(160)  // A silence's bar has this level's blue, however quiet it was.
 const label_top = 9
 const pass_line_top = 17  // A blank row parts it from the labels, and another from the edge.
 const pass_line_height = 3
@@ -19,33 +20,47 @@ pub fn View.draw_ruler(self, edit rgba: [u8], utc_offset: Duration = 0s) {
   require rgba.size == 4 * @width * ruler_height
 
   for pixel in 0..@width * ruler_height { rgba.store_le32(4 * pixel, colors.background) }
-
-  // A bar continues each gap's mark.
-  for x in 0..@width {
-    strip = @strip_at(x) else continue
-    if strip.kind is :sound { continue }
-    for y in 0..bar_height {
-      rgba.store_le32(4 * (y * @width + x), color_of(strip.kind, 160, @left + x, y))
-    }
-  }
-
-  for pass in @passes() {
-    from = max(pass.first_position, @picture.first()) - @left
-    for y in pass_line_top..pass_line_top + pass_line_height {
-      for x in max(from, 0)..min(pass.last_position - @left + 1, @width) {
-        rgba.store_le32(4 * (y * @width + x), colors.pass)
-      }
-    }
-  }
-
+  @draw_bar(edit rgba)
+  @draw_pass_lines(edit rgba)
   for tick in @ticks(label_spacing) {
-    for y in 0..label_top + glyph_height { @ink(edit rgba, tick.x, y) }
+    @draw_tick(edit rgba, tick.x)
+    @draw_label(edit rgba, tick.x, tick.time + utc_offset)
+  }
+}
 
-    // Part of a label could be misread, so one that doesn't fit is left out.
-    if tick.x + label_width > @width { continue }
-    for i, character in label_of(tick.time + utc_offset).bytes {
-      @write(edit rgba, character, tick.x + label_indent + i * glyph_advance)
+// Continues each gap's mark down into the ruler.
+fn View.draw_bar(self, edit rgba: [u8]) {
+  visible = @visible()
+  for position in visible.from..visible.to {
+    kind = @picture.strip(position).kind
+    if kind is :sound { continue }
+    for y in 0..bar_height {
+      @set_pixel(edit rgba, position - @left, y, color_of(kind, bar_level, position, y))
     }
+  }
+}
+
+fn View.draw_pass_lines(self, edit rgba: [u8]) {
+  visible = @visible()
+  for pass in @passes() {
+    from = max(pass.first_position, visible.from)
+    to = min(pass.last_position + 1, visible.to)
+    for y in pass_line_top..pass_line_top + pass_line_height {
+      for x in from - @left..to - @left { @set_pixel(edit rgba, x, y, colors.pass) }
+    }
+  }
+}
+
+fn View.draw_tick(self, edit rgba: [u8], x: Int) {
+  for y in 0..label_top + glyph_height { @set_pixel(edit rgba, x, y, colors.ink) }
+}
+
+// Writes a time to the right of the tick at x. Part of a label could be misread, so one that
+// doesn't fit is left out.
+fn View.draw_label(self, edit rgba: [u8], x: Int, moment: Moment) {
+  if x + label_width > @width { return }
+  for i, character in label_of(moment).bytes {
+    @draw_glyph(edit rgba, character, x + label_indent + i * glyph_advance)
   }
 }
 
@@ -55,16 +70,16 @@ fn label_of(moment: Moment) -> Text {
   "{clock.hour.zero_pad(2)}:{clock.minute.zero_pad(2)}:{clock.second.zero_pad(2)}.{clock.ms.zero_pad(3)}"
 }
 
-fn View.ink(self, edit rgba: [u8], x: Int, y: Int) {
-  rgba.store_le32(4 * (y * @width + x), colors.ink)
-}
-
-fn View.write(self, edit rgba: [u8], character: u8, left: Int) {
+fn View.draw_glyph(self, edit rgba: [u8], character: u8, left: Int) {
   for x, dots in glyph(character) {
     for y in 0..glyph_height {
-      if (dots >> y) & 1 == 1 { @ink(edit rgba, left + x, label_top + y) }
+      if (dots >> y) & 1 == 1 { @set_pixel(edit rgba, left + x, label_top + y, colors.ink) }
     }
   }
+}
+
+fn View.set_pixel(self, edit rgba: [u8], x: Int, y: Int, color: u32) {
+  rgba.store_le32(4 * (y * @width + x), color)
 }
 
 const glyph_height = 7

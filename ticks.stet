@@ -54,7 +54,7 @@ fn View.pass_starts(self) -> List<Tick> {
 
   var ticks = List<Tick>()
   for pass in @passes() {
-    if pass.first_position < max(@left, @picture.first()) { continue }
+    if pass.first_position < @visible().from { continue }
     is_resumption = @jump_before(pass.first_position) is not none
     ticks.push(Tick {
       x: pass.first_position - @left,

@@ -25,13 +25,27 @@ pub data Spot {
   pass: Pass?,  // the pass that its pixel column lies in, if any
 }
 
+// Positions from `from` up to but not including `to`. There are none unless from < to.
+data Span { from: Int, to: Int }
+
+// Returns the positions that are in both the window and the history.
+fn View.visible(self) -> Span {
+  // A window that starts past the picture's end may be so far out that its own end would overflow.
+  end = @picture.end()
+  Span {
+    from: max(@left, @picture.first()),
+    to: if @left < end { min(@left + @width, end) } else { end },
+  }
+}
+
 // Returns the position of the pixel column at x, or none if there's nothing there.
 pub fn View.position_at(self, x: Int) -> Int? {
   claim (result is not none) == (0 <= x < @width and @picture.first() <= @left + x < @picture.end())
   claim if result is some(position) { position == @left + x }
 
   position = try @left.checked_add(x)
-  if 0 <= x < @width and @picture.first() <= position < @picture.end() { position } else { none }
+  visible = @visible()
+  if visible.from <= position < visible.to { position } else { none }
 }
 
 fn View.strip_at(self, x: Int) -> Strip? { @picture.strip(try @position_at(x)) }
@@ -43,13 +57,12 @@ pub fn View.passes(self) -> [Pass] {
       and any other in @picture.passes() { identical(other, pass) }
   }
 
-  from = max(@left, @picture.first())
-  to = min(min(@left, @picture.end()) + @width, @picture.end())
-  if from >= to { return [] }
+  visible = @visible()
+  if visible.from >= visible.to { return [] }
 
   all = @picture.passes()
-  end = all.partition_point(pass => pass.first_position < to)
-  start = all[..end].partition_point(pass => pass.last_position < from)
+  end = all.partition_point(pass => pass.first_position < visible.to)
+  start = all[..end].partition_point(pass => pass.last_position < visible.from)
   all[start..end]
 }
 
