@@ -71,13 +71,14 @@ fn View.pass_starts(self) -> List<Tick> {
 fn View.resumptions(self) -> List<Tick> {
   claim every tick in result { @is_true_tick(tick) }
 
+  visible = @visible()
   var jumps = List<(Duration, Tick)>()
-  for x in 0..@width {
+  for position in visible.from..visible.to {
     invariant every earlier in jumps { @is_true_tick(earlier.1) }
 
-    strip = @sound_at(x) else continue
-    jump = @jump_before(@left + x) else continue
-    jumps.push((jump, Tick { x, time: strip.start, is_resumption: true }))
+    strip = @sound_at(position) else continue
+    jump = @jump_before(position) else continue
+    jumps.push((jump, Tick { x: position - @left, time: strip.start, is_resumption: true }))
   }
 
   jumps.sort_by(((jump, _)) => -jump)
@@ -97,18 +98,21 @@ fn View.round_times(self, spacing: Count) -> List<Tick> {
   claim every tick in result { @is_true_tick(tick) }
 
   step = @round_step(spacing) else return []
+  visible = @visible()
   var ticks = List<Tick>()
-  for x in 0..@width {
-    strip = @sound_at(x) else continue
+  for position in visible.from..visible.to {
+    strip = @sound_at(position) else continue
     round = strip.start.round_up(step)
-    if round < strip.end { ticks.push(Tick { x, time: round, is_resumption: false }) }
+    if round < strip.end {
+      ticks.push(Tick { x: position - @left, time: round, is_resumption: false })
+    }
   }
 
   ticks
 }
 
-fn View.sound_at(self, x: Int) -> Strip? {
-  strip = try @strip_at(x)
+fn View.sound_at(self, position: Int) -> Strip? {
+  strip = @picture.strip(position)
   if strip.kind is :sound { strip } else { none }
 }
 
@@ -116,9 +120,10 @@ fn View.sound_at(self, x: Int) -> Strip? {
 // if it has no columns at full width. The average is rounded down to a microsecond, so a step can
 // fall just short, and then only some of its ticks find room.
 fn View.round_step(self, spacing: Count) -> Duration? {
+  visible = @visible()
   var total = 0s, count = 0
-  for x in 0..@width {
-    strip = @sound_at(x) else continue
+  for position in visible.from..visible.to {
+    strip = @sound_at(position) else continue
     total += strip.end - strip.start
     count += 1
   }

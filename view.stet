@@ -48,8 +48,6 @@ pub fn View.position_at(self, x: Int) -> Int? {
   if visible.from <= position < visible.to { position } else { none }
 }
 
-fn View.strip_at(self, x: Int) -> Strip? { @picture.strip(try @position_at(x)) }
-
 // Returns the passes that the window shows any of, in order.
 pub fn View.passes(self) -> [Pass] {
   claim every pass in result {
