@@ -1,8 +1,10 @@
 # batview
-Paints a night of bat recordings as a scrolling sound picture, without the silence. You give it timestamped columns of energy by frequency. It keeps each call at full width on a logarithmic frequency scale, folds long silences into narrow blue gaps, and marks missing data with stripes. It draws the result with a time ruler, and translates a click back to time and frequency. It also lists the night's bat passes, counts them and jumps to them. The pixels live in a circular buffer of fixed size, and the package reads no file and no clock.
+This package paints a night of bat recordings as a scrolling sound picture, without the silence. It's for programs that help a surveyor review nights in which the calls last only a few moments.
 
-## Using it
-Add the package with `stet add DIR survey/batview`, where DIR is this folder.
+You give it timestamped columns of energy by frequency. It keeps each call at full width on a logarithmic frequency scale, folds long silences into narrow blue gaps, and marks missing data with stripes. It draws the result with a time ruler, and translates a click back to time and frequency. It also lists the night's bat passes, counts them and jumps to them. The pixels live in a circular buffer of fixed size, and the package reads no file and no clock.
+
+## Painting a recording
+Add the package to your program with `stet add DIR survey/batview`, where DIR is this folder. Then make a `Picture`, push each batch of columns as it arrives, and draw a window on the result. A column has a level from 0 to 255 for each frequency bin, lowest first. This program does that for one second of sound.
 
 ```stet
 import survey/batview { Band, DecibelRange, Picture, Settings }
@@ -38,27 +40,47 @@ fn main() {
 }
 ```
 
-demo/main.stet is a longer program, which starts from decibels, saves its picture as night.bmp and prints its passes. Run it with `stet build demo/main.stet -o tmp/demo && tmp/demo`.
+demo/main.stet is a longer program, which starts from decibels, saves its picture as night.bmp and prints its passes. Run it with `stet build demo/main.stet -o tmp/demo && tmp/demo`. Before you use a real recorder, read "Limits" below.
 
+## Settings
+You have to give a band and a threshold. `Picture.new` refuses settings that break a rule in this table.
+
+| Setting | Default | Meaning |
+|-|-|-|
+| `band` | | The frequencies of a column's bins. It has to rise from above 0 Hz to a finite frequency. Every bin counts toward the threshold, so to ignore a turbine's rumble, leave its bins out. |
+| `threshold` | | A column is loud if any of its levels is at or above this, and otherwise it's quiet. It has to be above 0, which every column reaches. Get it from `range.threshold(db)`. |
+| `height` | 256 | Rows of pixels. |
+| `history` | 8192 | How many of the newest pixel columns can be viewed. |
+| `fold_after` | 200 | A silence is folded once it has more columns than this. It has to be at least `gap_width` plus two margins, so that a fold can't make a silence wider. |
+| `margin` | 8 | Quiet columns that stay at full width on each side of a folded silence. |
+| `gap_width` | 4 | Pixel columns for each gap. |
+| `pause` | 1 s | This much time with no loud column ends a pass. It has to be above zero. |
+| `pass_limit` | none | A pass closes this long after it starts, even if the bat is still calling. It has to be above zero, and may be shorter than the pause or a column. |
+
+## Recording and drawing
 | Call | What it does |
 |-|-|
-| `range.convert(decibels, edit levels)` | Turns energy into levels from 0 to 255, for a `DecibelRange`. `range.level(db)` does so for one energy. |
-| `range.threshold(db)` | Turns a threshold into the level that the same energy gets. One that would get level 0, is above the range's ceiling or isn't a number is refused. Energy up to one level's step below the threshold can count as a call. A step is 1/255 of the range, or 0.27 dB in the example. |
+| `range.convert(decibels, edit levels)` | Turns energy into levels from 0 to 255, for a `DecibelRange`. Energy outside the range takes level 0 or 255, and a NaN is refused. `range.level(db)` gives the level of one energy. |
+| `range.threshold(db)` | Turns a threshold into the level that the same energy gets. One that would get level 0, is above the range's ceiling or isn't a number is refused. |
 | `picture.push(start, end, levels)` | Adds one or more columns, which share that time equally. Any time that was skipped is marked as missing. |
 | `picture.mark_missing(until)` | Marks time as missing without waiting for more columns. |
 | `picture.ledger` | Has the night's `displayed`, `silent` and `missing` time, with `folded()` and `elapsed()`. |
-| `picture.latest(width)`, `picture.view(left, width)` | Returns a window on the newest pixel columns, or on earlier ones. Positions run from `first()` to `end()`. |
-| `view.draw(edit rgba)`, `view.draw_ruler(edit rgba, utc_offset)` | Draws the picture, or the ruler of `ruler_height` rows that goes below it. The ruler has a green line, three pixels high, under each pass, and its ticks go first to their starts. |
+| `picture.latest(width)`, `picture.view(left, width)` | Return a window on the newest pixel columns, or on earlier ones. Positions run from `first()` to `end()`. |
+| `view.draw(edit rgba)`, `view.draw_ruler(edit rgba, utc_offset)` | Draw the picture, or the ruler of `ruler_height` rows that goes below it. The ruler has a green line, three pixels high, under each pass, and its ticks go first to their starts. |
 | `view.locate(x, y)` | Returns the times, frequencies and level that a pixel covers, and the pass that it lies in, if any. |
-| `picture.passes()` | Returns all of the night's passes in order, including those that have scrolled away. |
-| `picture.activity(start, end)` | Returns how many passes begin in a period, and its `recorded` and `missing` time. A period that ends before it starts is refused. |
-| `picture.pass_after(time)`, `picture.pass_before(time)` | Return the nearest pass that starts strictly after or before a time, if any. |
 | `picture.position_at(time)` | Returns the position of the pixel column that covers a time, or none if that's outside the recording or has scrolled away. |
 | `view.ticks(spacing)`, `view.passes()`, `picture.pass_at(position)`, `picture.row_of(hz)`, `picture.column(position)`, `picture.strip(position)` | Give ticks, passes, rows, raw levels and times, if you draw for yourself. A hole's levels are all 0, so check the strip's kind. Columns before `settled_end()` are final. |
 
-A call shows in every row that its bins overlap, and not in a row that they only touch. Where the edge between two rows is within a billionth of a bin's width of the edge between two bins, it's taken to be that edge, and `locate` and `rows` report it so. Any larger overlap counts. This is worked out in F64, whose rounding can be more than that limit if a bin is narrower than about a millionth of its frequency.
+## Counting passes
+A loud column joins the latest pass if it starts less than one `pause` after that pass ends, whether the time between was quiet or missing, and less than any `pass_limit` after that pass starts. Otherwise it begins a new one. So with `pass_limit: 5s`, a bat that feeds for a minute counts as about twelve passes.
 
-A column is loud if any level is at or above the threshold. It joins the latest pass if it starts less than one `pause` after that pass ends, and less than any `pass_limit` after it starts. Otherwise it begins a new one. So with `pass_limit: 5s`, a bat that feeds for a minute counts as about twelve passes. The limit can cut a pulse, which then counts once in each pass, but it never cuts a column, so a pass can run over by part of one. A `Pass` has:
+| Call | What it does |
+|-|-|
+| `picture.passes()` | Returns all of the night's passes in order, including those that have scrolled away. |
+| `picture.activity(start, end)` | Returns how many passes begin in a period, and its `recorded` and `missing` time. A period that ends before it starts is refused. |
+| `picture.pass_after(time)`, `picture.pass_before(time)` | Return the nearest pass that starts strictly after or before a time, if any. |
+
+A `Pass` has these fields.
 
 | Field | Meaning |
 |-|-|
@@ -70,9 +92,12 @@ A column is loud if any level is at or above the threshold. It joins the latest 
 | `is_interrupted` | Whether some time is missing inside it, or less than one pause before or after it. Missing time that begins once the limit has closed the pass doesn't count, since a closed pass never changes. |
 | `is_open` | Whether the picture ends less than one pause after its end, and less than any limit after its start. Only an open pass can still change. |
 
-Work out each batch's times from its sample count, and not from a clock that jitters. A batch that starts a microsecond late leaves a mark and interrupts any pass near it, and one that starts early is refused.
+## Limits
+**Old pixels go without warning.** Only the newest `history` pixel columns can be viewed, and the default can be filled by six seconds of steady calling. Passes are always kept, but to keep a whole night's pixels, raise `history`, or save the columns up to `settled_end()` after each batch. For that, `history` has to hold a batch, `fold_after` and a gap together.
 
-A later time is always believed, by `push` and by `mark_missing`, and can't be taken back. So after one batch that's dated a day late, that day is missing, and every batch from it is refused. If your recorder's dates can be wrong, check how much a batch would skip before you add it, against the longest break that you expect:
+**Batches have to meet exactly.** A batch that starts a microsecond late leaves a mark, splits a pulse and interrupts any pass near it, and one that starts early is refused. So work out each batch's times from its sample count, and not from a clock that jitters.
+
+**A later time is always believed,** by `push` and by `mark_missing`, and can't be taken back. So after one batch that's dated a day late, that day is missing, and every batch from it is refused. If your recorder's dates can be wrong, check how much a batch would skip before you add it, against the longest break that you expect:
 
 ```stet
 skipped = start - picture.ledger.end
@@ -83,27 +108,42 @@ if skipped > 6h {
 }
 ```
 
-Only the newest `history` pixel columns can be viewed, and older ones go without warning. The default can be filled by six seconds of steady calling. Passes are always kept, but to keep a whole night's pixels, raise it, or save the columns up to `settled_end()` after each batch. For that, `history` has to hold a batch, `fold_after` and a gap together.
+**Times are rounded down to a microsecond.** If a batch's own times had to be rounded too, another batch size can move a column by a microsecond. A call that's exactly at the pause or the limit can then fall on the other side, which changes the number of passes. To avoid that, use batches that last whole microseconds, such as a second each.
 
-| Setting | Default | Meaning |
-|-|-|-|
-| `band` | | The frequencies of a column's bins. |
-| `threshold` | | A column is quiet if all its levels are below this. It has to be above 0, which every column reaches. Get it from `range.threshold(db)`. |
-| `height` | 256 | Rows of pixels. |
-| `history` | 8192 | How many of the newest pixel columns can be viewed. Each takes `height` + 24 bytes. |
-| `fold_after` | 200 | A silence is folded once it has more columns than this. Each takes as much memory as one of `history`. |
-| `margin` | 8 | Quiet columns that stay at full width on each side of a folded silence. |
-| `gap_width` | 4 | Pixel columns for each gap. |
-| `pause` | 1 s | This much time with no loud column ends a pass. It has to be above zero. |
-| `pass_limit` | none | A pass closes this long after it starts, even if the bat is still calling. It has to be above zero, and may be shorter than the pause or a column. |
+**The pass limit can cut a pulse,** which then counts once in each pass. It never cuts a column, so a pass can run over by part of one.
+
+**Passes and holes take memory for the whole night.** A pass limit that's no longer than a column makes a pass of every loud one, which at 1,500 columns a second is about 7 MB for each minute of sound.
+
+**A wide margin needs large batches.** Each `push` during a folded silence rewrites the last margin. A column at a time, a margin of 750 takes about 15 times as long as the default.
+
+**A threshold is only as fine as a level.** Energy up to one level's step below the threshold can count as a call. A step is 1/255 of the range, or 0.27 dB in the example.
+
+**Very narrow bins can be drawn a row off.** A call shows in every row that its bins overlap, and not in a row that they only touch. Where the edge between two rows is within a billionth of a bin's width of the edge between two bins, it's taken to be that edge, and `locate` and `rows` report it so. Any larger overlap counts. This is worked out in F64, whose rounding can be more than that if a bin is narrower than about a millionth of its frequency. A call can then be drawn a row too tall, or miss a row that it barely overlaps, but it never fades.
+
+**A caller's mistake panics,** such as an image buffer of the wrong size.
 
 ## Speed
-A twelve-hour night at 384 kHz, which is 65 million columns of 236 bins, takes about a second in batches of 1,500 columns, and 5 MB of memory. Converting it from decibels adds 3 seconds. It would take 18 seconds if it were all loud, and 22 if it came a column at a time. Each `push` during a folded silence rewrites the last margin, so give a wide margin large batches: a column at a time, a margin of 750 takes about 15 times as long as the default. Drawing 1920 by 256 pixels takes 0.2 ms. Each pass takes about 80 bytes and each hole 24, for the whole night. A limit that's no longer than a column makes a pass of every loud one, which at 1,500 columns a second is about 7 MB for each minute of sound. With 100,000 passes, the ruler takes 0.04 ms, and a click, a jump or a period about a microsecond or less. bench/main.stet measures the times.
+A night here is twelve hours at 384 kHz, which is 65 million columns of 236 bins. bench/main.stet measures the times.
+
+| Job | Time |
+|-|-|
+| Adding a mostly quiet night, in batches of 1,500 columns | about 1 s |
+| Adding it a column at a time | 22 s |
+| Adding a night that's all loud | 18 s |
+| Converting a night from decibels | 3 s more |
+| Drawing 1920 by 256 pixels | 0.2 ms |
+| Drawing the ruler, with 100,000 passes | 0.04 ms |
+| A click, a jump or a period, with 100,000 passes | about a microsecond or less |
+
+| What's kept | Memory |
+|-|-|
+| A mostly quiet night, in all | 5 MB |
+| Each column of `history` or `fold_after` | `height` + 24 bytes |
+| Each pass | about 80 bytes |
+| Each hole | 24 bytes |
 
 ## What's proved
-These hold for any settings and any recording, even for pixel columns that have scrolled away. They assume that the package doesn't panic, which for the most part is only tested.
-
-They also take each column's times as rounded down to a microsecond. If a batch's own times had to be rounded too, another batch size can move a column by a microsecond. A call that's exactly at the pause or the limit can then fall on the other side, which changes the number of passes. To avoid that, use batches that last whole microseconds, such as a second each.
+These hold for any settings and any recording, even for pixel columns that have scrolled away. They assume that the package doesn't panic, which for the most part is only tested. They also take each column's times as rounded down to a microsecond, as "Limits" describes.
 
 - **Calls.** A column with any level at or above the threshold has exactly one pixel column, with its own start and end. A folded silence covers only columns that are below the threshold in every bin.
 - **Peaks.** Every bin belongs to some row. Outside a hole, each pixel is exactly the strongest level that was recorded in its row's bins and its column's time, in a folded silence too.
@@ -123,17 +163,17 @@ They also take each column's times as rounded down to a microsecond. If a batch'
 The claims are below `Picture` in batview.stet, on the functions that are named here, and in promises.stet.
 
 ## What's only tested
-- **Which quiet columns are folded:** that a silence folds once it's longer than `fold_after`, and keeps its margins. So it's also only tested that, rounding aside, the picture doesn't depend on how columns were cut into batches. Random recordings are compared with a plain version, and with other cuts of themselves at whole milliseconds.
-- **Frequencies in hertz:** that rows are spaced logarithmically and get the bins that overlap them, and `row_of`. The proofs know a row only by its bins. Random bands are compared with exact arithmetic, including bands whose rows meet at the edges of bins.
-- **The number of passes:** that calls with a whole pause between them are never counted as one pass. So it's also only tested that passes don't depend on the height, the history or the folds. Random nights are compared with a plain version, with a limit and without.
-- **The rest of a pass:** its pulses, its frequencies, its strongest level and whether it's interrupted, against the same plain version.
-- **That the limit changes no pixel and no total of time.** Random nights are compared with themselves without it.
-- **That `view.passes()` has just the passes in the window.**
-- **Which ticks there are,** and which of them say that a pass starts, against a plain version, and that their times are round.
-- **The drawn image:** `draw`, the ruler with its labels and lines, and the colors that tell a hole from a silence. The proofs stop at levels and kinds.
-- **The level** that an energy in decibels gets. So it's also only tested, on random ranges, that energy which reaches an accepted threshold is always a call, and energy a hundredth of the range or more below it never is.
-- **Where `latest` puts its window.**
-- **Which reason a refusal gives.**
-- **That `push`, `mark_missing`, `convert`, `threshold`, `activity`, jumps, `ticks` and drawing don't panic,** on valid input or on input that they should refuse. Indexes, sizes and sums that aren't proved safe are checked at run time. A script runs a whole night, and finds every call again. Another counts a night of 100,000 passes, and jumps to each. A third cuts steady calling into passes, with a limit of five seconds and of a microsecond.
+- **Folding.** A silence folds once it's longer than `fold_after`, and keeps its margins. Rounding aside, the picture doesn't depend on how columns were cut into batches. Random recordings are compared with a plain version, and with other cuts of themselves at whole milliseconds.
+- **Frequencies in hertz.** Rows are spaced logarithmically and get the bins that overlap them, and `row_of` finds the right one. The proofs know a row only by its bins. Random bands are compared with exact arithmetic, including bands whose rows meet at the edges of bins.
+- **The number of passes.** Calls with a whole pause between them are never counted as one pass, and passes don't depend on the height, the history or the folds. Random nights are compared with a plain version, with a limit and without.
+- **The rest of a pass.** Its pulses, its frequencies, its strongest level and whether it's interrupted are compared with the same plain version.
+- **The limit and the picture.** The pass limit changes no pixel and no total of time. Random nights are compared with themselves without it.
+- **Windows.** `latest` puts the newest column at the right edge, and `view.passes()` has just the passes in the window.
+- **The choice of ticks.** Which ticks there are, and which of them say that a pass starts, is compared with a plain version. Tests also check that their times are round.
+- **The drawn image.** The proofs stop at levels and kinds. Tests read back what `draw` draws, the ruler with its labels and lines, and the colors that tell a hole from a silence.
+- **Decibels.** Which level an energy gets is tested on examples. On random ranges, energy that reaches an accepted threshold is always a call, and energy a hundredth of the range or more below it never is.
+- **Reasons.** Examples check which reason a refusal gives.
+- **Panics.** `push`, `mark_missing`, `convert`, `threshold`, `activity`, jumps, `ticks` and drawing don't panic, on valid input or on input that they should refuse. Indexes, sizes and sums that aren't proved safe are checked at run time.
+- **Whole nights.** A script runs a twelve-hour night, and finds every call again. Another counts a night of 100,000 passes, and jumps to each. A third cuts steady calling into passes, with a limit of five seconds and of a microsecond.
 
-A caller's mistake, such as an image buffer of the wrong size, panics.
+To check all of this, run `stet prove --thorough` and then `stet test --thorough --scripts`.
