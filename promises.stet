@@ -1,4 +1,4 @@
-// What NOTES.md's rules 1, 2, 4, 5, 7, 9 and 10 promise a surveyor. Nothing calls these, and each
+// What NOTES.md's rules 1, 2, 3, 4, 5 and 7 promise a surveyor. Nothing calls these, and each
 // is proved of any picture, whatever it was given.
 
 part of batview
