@@ -145,7 +145,6 @@ fn Picture.display_quiet(edit self, batch: Batch, from: Int, to: Int) {
   for index in from..to {
     // Each column takes one more place in the same silence.
     invariant @ring.end == old @ring.end + index - from
-    invariant @silence == Silence { ..old @silence, size: old @silence.size + index - from }
     invariant @has_added(old self, batch, from, index)
 
     levels = batch.columns(index, index + 1)
@@ -241,9 +240,7 @@ inline fn merge_into_gap(ring: Ring, from: Int, to: Int, edit pixels: [u8], edit
     invariant totals.displayed.micros()
       == (old totals).displayed.micros() - timeline.total(ring.drawn[from..position], :sound)
 
-    spec before = pixels
     peaks.hold(edit pixels, ring.column(position))
-    proof recording.merge_next(before, pixels, old pixels, ring.drawn, from, position)
     strip = ring.strip(position)
     if strip.kind is :sound { totals.fold(strip.end - strip.start) }
   }

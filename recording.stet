@@ -3,7 +3,6 @@
 part proofs/recording
 
 import ./painter { is_peak }
-import ./peaks { is_held }
 import ./ring { Drawn, Strip, spliced }
 import ./rows { Row, covers_every_bin }
 import ./timeline { can_replace, is_gap, is_seamless, time_at }

@@ -27,6 +27,7 @@ pub fn rows_of(band: Band, height: Count) -> List<Row> {
   // Each row takes up the bins where the one above left off, so no rounding can leave a bin out.
   var rows = List<Row>(), top = Edge { hz: band.high_hz, bin_above: last_bin, bin_below: last_bin }
   for rows_below in reverse 1..height {
+    // The rows so far have every bin above those that are left for the next.
     invariant covers_every_bin(rows, top.bin_below + 1, band.bin_count)
 
     bottom = top.next_down(band, edge_hz(band, octaves, rows_below, height))

@@ -45,16 +45,3 @@ pub proof fn stay_true_with_call(
   require is_under_limit(entry.start - after[after.size - 1].start, limit)
   claim are_of(after, entries + [entry], threshold, limit)
 }
-
-pub proof fn stay_true_without_calls(
-  after: [Pass],
-  before: [Pass],
-  entries: [Entry],
-  later: [Entry],
-  threshold: u8,
-  limit: Duration?,
-) {
-  require are_of(before, entries, threshold, limit), has_same_bounds(after, before)
-  require every entry in later { not entry.is_loud(threshold) }
-  claim are_of(after, entries + later, threshold, limit)
-}

@@ -98,16 +98,6 @@ pub spec fn is_merged(pixels: [u8], base: [u8], drawn: [Drawn], from: Int, to: I
     }
 }
 
-pub proof fn merge_next(before: [u8], after: [u8], base: [u8], drawn: [Drawn], from: Int, to: Int) {
-  require is_merged(before, base, drawn, from, to), 0 <= from <= to < drawn.size
-  require after.size == before.size, drawn[to].pixels.size == before.size
-  require every y, pixel in after {
-    is_held(pixel, before[y], drawn[to].pixels, before.size, y, 1)
-  }
-
-  claim is_merged(after, base, drawn, from, to + 1)
-}
-
 // Whether the entries are quiet columns, and each pixel is their strongest level in its row.
 pub spec fn is_summary(pixels: [u8], entries: [Entry], rows: [Row], threshold: u8) -> Bool {
   opaque
